@@ -1,11 +1,13 @@
 // The things that a household may be going through.
 import ../rules/story { Story }
 import ./moving
+import ./quarrel
 
-pub type Situation = move
+pub type Situation = move | quarrel
 
 pub fn Situation.story(self) -> Story {
   match self {
     :move => moving.tale
+    :quarrel => quarrel.tale
   }
 }
