@@ -35,11 +35,13 @@ pub fn Journal.offer(edit self, entry: Entry) {
   if can_sense(entry.robot_at, entry.source) { @entries.push(entry) }
 }
 
-pub fn Journal.on(self, day: Day) -> List<Entry> { @entries.filter(entry => entry.day == day) }
-
-pub fn Journal.has_noted(self, day: Day, source: Source, note: Note) -> Bool {
-  @entries.any(entry => entry.day == day and entry.source == source and entry.note == note)
+// This is for something that goes on all day, and is only worth writing down once.
+pub fn Journal.offer_once(edit self, entry: Entry) {
+  is_repeat = @on(entry.day).any(other => other.source == entry.source and other.note == entry.note)
+  if not is_repeat { @offer(entry) }
 }
+
+pub fn Journal.on(self, day: Day) -> List<Entry> { @entries.filter(entry => entry.day == day) }
 
 pub fn Journal.has_charted(self, place: Place) -> Bool {
   place == :dock or @entries.any(entry => entry.robot_at == place)

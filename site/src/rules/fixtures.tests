@@ -1,0 +1,53 @@
+// Households and players that several files' tests share.
+import random
+import ../stories/catalog { Situation }
+import ./floor { Deed }
+import ./geography { Day, Place }
+import ./giants { Cast }
+import ./household { HouseNumber, Household, Loss, Person }
+import ./voyage { Move, Voyage }
+
+// Ann, in boots, is the lead and haunts the rug. Ben, in slippers, haunts the plant. Everything
+// falls among the shoes, where nobody goes.
+pub fn tidy_voyage(situation: Situation) -> Voyage {
+  Voyage(Household {
+    situation,
+    detail: "Zembla",
+    cast: Cast { lead: :boots, partner: :slippers },
+    lead: Person { name: "Ann", haunts: [:rug] },
+    partner: Person { name: "Ben", haunts: [:plant] },
+    first_home: [:partner; 7],
+    losses: situation.story().threads.map(thread => Loss { thread, place: :shoes }),
+  })
+}
+
+pub fn play_all(edit week: Voyage, moves: [Move]) {
+  for move in moves { expect week.play(move) }
+}
+
+pub fn idle_until(edit week: Voyage, day: Day) {
+  while week.day != day { play_all(edit week, [:dock, :sleep]) }
+}
+
+pub fn idle_to_the_end(edit week: Voyage) {
+  while week.phase != :over { play_all(edit week, [:dock, :sleep]) }
+}
+
+// A whole week of sailing about, and doing something at random with most of what's in reach.
+pub fn random_week(number: HouseNumber, seed: Int) -> Voyage {
+  var week = Voyage(Household(number)), rng = random.new(seed)
+  while week.phase != :over {
+    for place in rng.sample(Place.all, 6) {
+      _ = week.play(:sail(place))
+      for item in copy week.floor.items {
+        if rng.chance(0.6) {
+          _ = week.play(:handle(Deed.all[rng.below(3)], item.thread.find))
+        }
+      }
+    }
+
+    play_all(edit week, [:dock, :sleep])
+  }
+
+  week
+}

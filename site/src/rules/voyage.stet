@@ -1,0 +1,196 @@
+// A week in one household, played a move at a time.
+import json { Json }
+import ./finds { Find }
+import ./floor { Deed, Emptying, Floor, Item, bin_size }
+import ./geography { Charge, Day, Place, fare, full_charge }
+import ./giants { Giant }
+import ./household { Household }
+import ./journal { Entry, Journal, Note, Sighting }
+import ./senses { Sense, Source }
+import ./story { Role, Scene }
+
+pub const trash_day = Day.friday
+
+pub type Phase = daylight | dusk | over
+
+pub type Move = sail(Place) | handle(Deed, Find) | dock | sleep
+Move is Json
+
+pub type Voyage {
+  pub readonly home: Household,
+  pub readonly floor: Floor,
+  pub readonly journal: Journal = Journal(),
+  pub readonly scene: Scene,
+  pub readonly day: Day = :monday,
+  pub readonly phase: Phase = :daylight,
+  pub readonly robot_at: Place = :dock,
+  pub readonly charge: Charge = full_charge,
+}
+
+pub fn Voyage.new(home: Household) -> Voyage {
+  scene = home.situation.story().scene(:monday, 0)
+  var voyage = Voyage { home, floor: Floor(home.losses), scene }
+  voyage.wake()
+  voyage
+}
+
+// Returns false, and changes nothing, if the move isn't allowed.
+pub fn Voyage.play(edit self, move: Move) -> Bool {
+  claim result or identical(self, old self)
+  claim @floor.items.size == old @floor.items.size
+
+  // What's swallowed stays in the bin, whatever the move, until the whole bin is emptied.
+  claim every i, was in old @floor.items {
+    if was.spot == :in_bin {
+      if result and move == :dock and (old self).emptying_due() is not none {
+        @floor.items[i].spot != :in_bin
+      } else {
+        @floor.items[i].spot == :in_bin
+      }
+    }
+  }
+
+  // Someone finds a thing only at a place that they pass, and only if it lay in view there or a
+  // jammed bin has just been tipped out there.
+  claim every i, was in old @floor.items {
+    if @floor.items[i].spot is :found(discovery) and was.spot != :found(discovery) {
+      @home.passes(discovery.finder, discovery.place, @scene)
+        and (was.spot == :in_view(discovery.place)
+          or (was.spot == :in_bin
+            and discovery.place == :dock
+            and (old @floor).count(:in_bin) == 3))
+    }
+  }
+
+  // Nobody overlooks a thing that lies in view where they pass.
+  claim every i, was in old @floor.items {
+    if result and move == :dock and was.spot is :in_view(place) {
+      every role: Role {
+        if @home.passes(role, place, @scene) { @floor.items[i].spot is :found(_) }
+      }
+    }
+  }
+
+  match move {
+    :sail(place) if @can_sail_to(place) => @sail(place)
+    :handle(deed, find) if @phase == :daylight => {
+      if not @floor.handle(deed, find, @robot_at) { return false }
+      @notice(:touch, @robot_at, :did(deed, find))
+    }
+    :dock if @phase == :daylight => @end_day()
+    :sleep if @phase == :dusk => @sleep()
+    else => return false
+  }
+
+  true
+}
+
+pub fn Voyage.can_sail_to(self, place: Place) -> Bool {
+  @phase == :daylight
+    and place != @robot_at
+    and place.stands_on(@day)
+    and fare(@robot_at, place) <= @charge
+}
+
+// What will become of the bin at dusk today.
+pub fn Voyage.emptying_due(self) -> Emptying? {
+  claim (result is not none) == (@day == :friday or @floor.count(:in_bin) == 3)
+
+  if @floor.count(:in_bin) == bin_size { return :onto_floor }
+  if @day == trash_day { :into_trash } else { none }
+}
+
+// The giants whose fresh tracks are where the robot stands.
+pub fn Voyage.passers_by(self) -> List<Giant> {
+  roles = Role.all.filter(role => @home.passes(role, @robot_at, @scene))
+  @home.cast.both().filter(giant => roles.any(role => @home.cast.giant(role) == giant))
+}
+
+// How a day goes, given what was found on the days before it.
+pub fn Voyage.scene_on(self, day: Day) -> Scene {
+  @home.situation.story().scene(day, @floor.warmth_after(Int(day)))
+}
+
+fn Voyage.wake(edit self) {
+  @floor.drop_losses(@day)
+  @notice(:touch, :dock, :woke)
+  @take_in_scene()
+  for item in @floor.items.filter(item => item.thread.lost_on == @day) {
+    @notice(:tremor, item.falls_at, :fall(item.thread.find, item.spot is :in_view(_)))
+  }
+}
+
+fn Voyage.sail(edit self, place: Place) {
+  is_first = not @journal.has_charted(place)
+  @charge -= fare(@robot_at, place)
+  @robot_at = place
+  @notice(:sight, place, :landfall(is_first))
+  @take_in_scene()
+  @journal.offer_once(@entry(Source { sense: :sight, place }, :tracks(@passers_by())))
+  for item in @floor.items.filter(item => item.spot.is_at(place)) {
+    if @journal.sighting_of(item.thread.find) is none { @examine(item) }
+  }
+}
+
+fn Voyage.examine(edit self, item: Item) {
+  thread = item.thread
+  smells_of = @home.cast.giant(thread.owner)
+  sighting = Sighting { find: thread.find, look: thread.look, nature: thread.nature, smells_of }
+  @notice(:sight, @robot_at, :spotted(sighting))
+}
+
+fn Voyage.end_day(edit self) {
+  @robot_at = :dock
+  @phase = :dusk
+  swallowed = @floor.finds_in(:in_bin)
+  if @emptying_due() is some(emptying) {
+    @floor.empty_bin(emptying)
+    @notice(:touch, :dock, :emptied(emptying, swallowed))
+  }
+
+  @floor.let_people_look(@home, @day, @scene)
+  @feel_for_discoveries()
+}
+
+fn Voyage.feel_for_discoveries(edit self) {
+  halts = @floor.items.filter_map(item => @halt_over(item))
+  if halts.is_empty() { @notice(:tremor, :dock, :quiet_dusk) }
+  for halt in halts { @journal.offer(halt) }
+}
+
+// What comes through the floor if someone has found this item today.
+fn Voyage.halt_over(self, item: Item) -> Entry? {
+  :found(discovery) = item.spot else return none
+  if discovery.day != @day { return none }
+  was_spotted = @journal.sighting_of(item.thread.find) is not none
+  aftermath = item.thread.reaction_of(discovery.finder).heroic
+  note = Note.halt(@home.cast.giant(discovery.finder), item.thread.find, was_spotted, aftermath)
+  @entry(Source { sense: :tremor, place: discovery.place }, note)
+}
+
+fn Voyage.sleep(edit self) {
+  tomorrow = @day.next() else {
+    @phase = :over
+    return
+  }
+
+  @day = tomorrow
+  @scene = @scene_on(tomorrow)
+  @phase = :daylight
+  @charge = full_charge
+  @wake()
+}
+
+fn Voyage.take_in_scene(edit self) {
+  for sign in @scene.signs {
+    @journal.offer_once(@entry(@scene.source_of(sign), :sign(sign.text)))
+  }
+}
+
+fn Voyage.notice(edit self, sense: Sense, place: Place, note: Note) {
+  @journal.offer(@entry(Source { sense, place }, note))
+}
+
+fn Voyage.entry(self, source: Source, note: Note) -> Entry {
+  Entry { day: @day, robot_at: @robot_at, source, note }
+}
