@@ -1,0 +1,79 @@
+// The journal, in the robot's own words. This file is given entries and feet, and never the
+// household, so it has no way to let slip a person's name.
+import ../rules/floor { Deed, Emptying }
+import ../rules/geography { Place }
+import ../rules/giants { Cast, Giant }
+import ../rules/journal { Entry, Sighting }
+import ./lore
+import ./prose { listed, with_names }
+
+pub fn narrate(entry: Entry, cast: Cast) -> Text {
+  place = entry.source.place
+  match entry.note {
+    :woke => lore.waking_words(entry.day)
+    :sign(text) => bearing(entry) + with_giants(text, cast)
+    :fall(_, is_in_view) => fall(place.room.grand, is_in_view)
+    :landfall(true) => "I discovered {place.grand}. {lore.first_sight(place)}"
+    :landfall(false) => "I came again to {place.grand}."
+    :tracks(walkers) => tracks(walkers)
+    :spotted(sighting) => "A find! I name it {sighting.find.grand}. {sighting.look}"
+    :did(deed, find) => boast(deed, find.grand, place)
+    :emptied(emptying, swallowed) => purge(emptying, swallowed.map(find => Text(find.grand)))
+    :halt(giant, find, was_spotted, aftermath) => {
+      cause = if was_spotted { ", where I last saw {find.grand}" } else { ", I know not why" }
+      "At dusk, the tread of {giant.grand} stopped short at {place.grand}{cause}. {aftermath}"
+    }
+    :quiet_dusk => "At dusk the treads went to and fro, and stopped for nothing."
+  }
+}
+
+pub fn with_giants(text: Str, cast: Cast) -> Text {
+  with_names(text, cast.lead.grand, cast.partner.grand)
+}
+
+pub fn scent_of(sighting: Sighting) -> Text {
+  lore.scent(sighting.nature, sighting.smells_of.grand)
+}
+
+pub fn tracks(walkers: [Giant]) -> Text {
+  match walkers {
+    [] => "No giant comes this way today."
+    [giant] => "Only {giant.grand} comes this way today."
+    else => "Both giants come this way today, and either may be first."
+  }
+}
+
+fn bearing(entry: Entry) -> Text {
+  place = entry.source.place
+  if place == entry.robot_at { return "" }
+  if entry.source.sense == :tremor {
+    "Tremors from {place.grand}. "
+  } else {
+    "Sounds from {place.grand}. "
+  }
+}
+
+fn fall(room: Str, is_in_view: Bool) -> Text {
+  if is_in_view {
+    return "Something has fallen in {room}, on open floor. A giant may meet it by dusk!"
+  }
+
+  "Something small has fallen in {room}, and skittered into hiding."
+}
+
+fn boast(deed: Deed, find: Str, place: Place) -> Text {
+  match deed {
+    :swallow => "I gave battle to {find}, and devoured it whole."
+    :keep => "I took {find} into my hold, as the lawful spoils of discovery."
+    :push => "With all my strength I drove {find} into the light, before {place.grand}."
+  }
+}
+
+fn purge(emptying: Emptying, swallowed: [Text]) -> Text {
+  match emptying {
+    :onto_floor =>
+      "I choked, and cried for help. I was opened, and out tumbled {listed(swallowed)}."
+    :into_trash if swallowed.is_empty() => "The Purging came. I had nothing to give up but dust."
+    :into_trash => "The Purging came, and took {listed(swallowed)} out of the world forever."
+  }
+}
