@@ -14,7 +14,9 @@ pub fn Cast.giant(self, role: Role) -> Giant {
   if role == :lead { @lead } else { @partner }
 }
 
-// Both giants, in an order that doesn't give away which is the lead.
-pub fn Cast.both(self) -> List<Giant> {
-  Giant.all.filter(giant => giant == @lead or giant == @partner)
+// The giants whose roles pass a test, in an order that doesn't give away which is the lead.
+pub fn Cast.those(self, is_wanted: fn(Role) -> Bool) -> List<Giant> {
+  Role.all.filter(is_wanted).map(role => @giant(role)).sorted_by(giant => Int(giant))
 }
+
+pub fn Cast.both(self) -> List<Giant> { @those(_ => true) }

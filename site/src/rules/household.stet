@@ -82,11 +82,14 @@ pub fn Household.person(self, role: Role) -> read Person {
   if role == :lead { @lead } else { @partner }
 }
 
-// Whether someone comes by a place, on the day of this scene.
+// Whether someone comes by a place every day.
+pub fn Household.frequents(self, role: Role, place: Place) -> Bool {
+  common_ground.has(place) or @person(role).haunts.has(place)
+}
+
+// Whether someone comes by a place on the day of this scene.
 pub fn Household.passes(self, role: Role, place: Place, scene: Scene) -> Bool {
-  common_ground.has(place)
-    or @person(role).haunts.has(place)
-    or (scene.place == place and scene.company.has(role))
+  @frequents(role, place) or (scene.place == place and scene.company.has(role))
 }
 
 // Who'd be the first to see something that lay in the open at a place.

@@ -14,7 +14,7 @@ pub type Note =
   | sign(Text)
   | fall(find: Find, is_in_view: Bool)
   | landfall(is_first: Bool)
-  | tracks(List<Giant>)
+  | paths(List<Giant>)
   | spotted(Sighting)
   | did(Deed, Find)
   | emptied(Emptying, List<Find>)
@@ -45,6 +45,15 @@ pub fn Journal.on(self, day: Day) -> List<Entry> { @entries.filter(entry => entr
 
 pub fn Journal.has_charted(self, place: Place) -> Bool {
   place == :dock or @entries.any(entry => entry.robot_at == place)
+}
+
+// The giants who are known to come by a place every day.
+pub fn Journal.regulars_at(self, place: Place) -> List<Giant> {
+  for entry in @entries {
+    if entry.note is :paths(regulars) and entry.robot_at == place { return regulars }
+  }
+
+  []
 }
 
 pub fn Journal.sighting_of(self, find: Find) -> Sighting? {

@@ -102,8 +102,7 @@ pub fn Voyage.emptying_due(self) -> Emptying? {
 
 // The giants whose fresh tracks are where the robot stands.
 pub fn Voyage.passers_by(self) -> List<Giant> {
-  roles = Role.all.filter(role => @home.passes(role, @robot_at, @scene))
-  @home.cast.both().filter(giant => roles.any(role => @home.cast.giant(role) == giant))
+  @home.cast.those(role => @home.passes(role, @robot_at, @scene))
 }
 
 // How a day goes, given what was found on the days before it.
@@ -125,11 +124,16 @@ fn Voyage.sail(edit self, place: Place) {
   @charge -= fare(@robot_at, place)
   @robot_at = place
   @notice(:sight, place, :landfall(is_first))
+  if is_first { @study_paths() }
   @take_in_scene()
-  @journal.offer_once(@entry(Source { sense: :sight, place }, :tracks(@passers_by())))
   for item in @floor.items.filter(item => item.spot.is_at(place)) {
     if @journal.sighting_of(item.thread.find) is none { @examine(item) }
   }
+}
+
+fn Voyage.study_paths(edit self) {
+  regulars = @home.cast.those(role => @home.frequents(role, @robot_at))
+  @notice(:sight, @robot_at, :paths(regulars))
 }
 
 fn Voyage.examine(edit self, item: Item) {

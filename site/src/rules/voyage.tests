@@ -71,3 +71,12 @@ test "nothing can be done once the week is over" (move: Move) {
   idle_to_the_end(edit week)
   expect not week.play(move)
 }
+
+test "someone who's only there for the day's scene leaves tracks, but no worn path" {
+  var week = tidy_voyage(:move)
+  play_all(edit week, [:sail(:plant), :sail(:sofa)])
+  expect week.passers_by() == [Giant.boots]
+  expect week.journal.regulars_at(:sofa).is_empty()
+  expect week.journal.regulars_at(:plant) == [Giant.slippers]
+  expect week.journal.regulars_at(:rug).is_empty()
+}

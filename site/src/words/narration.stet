@@ -15,7 +15,7 @@ pub fn narrate(entry: Entry, cast: Cast) -> Text {
     :fall(_, is_in_view) => fall(place.room.grand, is_in_view)
     :landfall(true) => "I discovered {place.grand}. {lore.first_sight(place)}"
     :landfall(false) => "I came again to {place.grand}."
-    :tracks(walkers) => tracks(walkers)
+    :paths(regulars) => paths(regulars)
     :spotted(sighting) => "A find! I name it {sighting.find.grand}. {sighting.look}"
     :did(deed, find) => boast(deed, find.grand, place)
     :emptied(emptying, swallowed) => purge(emptying, swallowed.map(find => Text(find.grand)))
@@ -40,6 +40,14 @@ pub fn tracks(walkers: [Giant]) -> Text {
     [] => "No giant comes this way today."
     [giant] => "Only {giant.grand} comes this way today."
     else => "Both giants come this way today, and either may be first."
+  }
+}
+
+fn paths(regulars: [Giant]) -> Text {
+  match regulars {
+    [] => "No giant has worn a path here."
+    [giant] => "{giant.grand} alone has worn a path here."
+    else => "Both giants have worn paths here."
   }
 }
 

@@ -65,15 +65,14 @@ test "a day's journal" {
     "Tremors from the Four Pillars. A scrape, a stamp, and something bursting.",
     "Something small has fallen in the Long Strait, and skittered into hiding.",
     "I discovered the Sleeping Fleet. {lore.first_sight(:shoes)}",
-    "No giant comes this way today.",
+    "No giant has worn a path here.",
     "A find! I name it the Empty Crown. {week.floor.items[0].thread.look}",
     "I took the Empty Crown into my hold, as the lawful spoils of discovery.",
     "I came again to the Home Light.",
-    "Both giants come this way today, and either may be first.",
     "With all my strength I drove the Empty Crown into the light, before the Home Light.",
     "I discovered the Humming Glacier. {lore.first_sight(:fridge)}",
+    "No giant has worn a path here.",
     "Sounds from the Four Pillars. Two thunders at once, and neither will wait for the other.",
-    "No giant comes this way today.",
     "At dusk, the tread of Softpad stopped short at the Home Light, where I last saw the Empty "
       + "Crown. Both knees struck the floor. When the tread went on, it was much lighter.",
   ]
