@@ -1,0 +1,31 @@
+// A picture is a plain value, so a canvas only has to be painted again when that value changes.
+import browser
+import ./ink { Ink, sepia }
+import ./layout
+import ./sea
+
+// Canvases have this many pixels for each unit of a drawing, which keeps lines sharp on a dense
+// screen.
+pub const density = 2.0
+
+pub type Picture = sea
+
+pub fn Picture.size(self) -> (F64, F64) {
+  match self {
+    :sea => (layout.width, layout.height)
+  }
+}
+
+pub fn Picture.paint(self, pen: CanvasRenderingContext2D) {
+  (width, height) = @size()
+  pen.set_transform(density, 0, 0, density, 0, 0)
+  pen.clear_rect(0, 0, width, height)
+  pen.stroke_style = sepia
+  pen.line_width = 1.5
+  pen.line_cap = :round
+  pen.line_join = :round
+  quill = Ink { pen }
+  match self {
+    :sea => sea.draw(quill)
+  }
+}
