@@ -1,8 +1,8 @@
-import ./views/canvas { Canvas }
+import ./views/chart { Chart }
 
 view Page() {
   <main>
     <h1>"Voyages of the Floor Sweeper"</h1>
-    <Canvas shown={:sea} style.width="960px"/>
+    <Chart/>
   </main>
 }

@@ -35,7 +35,10 @@ pub fn Ink.stroke(self, color: Str, width: F64, path: Str) {
 
 // A thick line of color with a line along each side, such as a cable.
 pub fn Ink.cord(self, color: Str, width: F64, path: Str) {
-  @stroke(sepia, width + 2.0 * @pen.line_width, path)
+  @pen.save()
+  @pen.line_width = width + 2.0 * @pen.line_width
+  @line(path)
+  @pen.restore()
   @stroke(@shade(color), width, path)
 }
 

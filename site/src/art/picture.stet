@@ -3,16 +3,17 @@ import browser
 import ./ink { Ink, sepia }
 import ./layout
 import ./sea
+import ./survey { Survey }
 
 // Canvases have this many pixels for each unit of a drawing, which keeps lines sharp on a dense
 // screen.
 pub const density = 2.0
 
-pub type Picture = sea
+pub type Picture = sea | survey(Survey)
 
 pub fn Picture.size(self) -> (F64, F64) {
   match self {
-    :sea => (layout.width, layout.height)
+    :sea | :survey(_) => (layout.width, layout.height)
   }
 }
 
@@ -27,5 +28,6 @@ pub fn Picture.paint(self, pen: CanvasRenderingContext2D) {
   quill = Ink { pen }
   match self {
     :sea => sea.draw(quill)
+    :survey(known) => known.draw(quill)
   }
 }

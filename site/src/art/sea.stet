@@ -96,7 +96,7 @@ fn draw_compass(quill: Ink) {
 
   quill.write("N", 0, -50, 20)
   quill.write("Here be", 0, 70, 15)
-  quill.write("skirting", 0, 86, 15)
+  quill.write("dust", 0, 86, 15)
 }
 
 fn age(quill: Ink, edit rng: random.Rng) {

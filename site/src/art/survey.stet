@@ -1,0 +1,49 @@
+// What the robot has put on its chart so far. It all comes from the journal, so the chart knows no
+// more than the robot does.
+import browser
+import ../rules/geography { Day, Place }
+import ../rules/giants { Giant }
+import ../rules/journal { Journal }
+import ./ink { Ink, oval }
+import ./landmarks
+import ./layout
+
+const pencil = "#85735a"
+
+pub data Landmark { key place: Place, is_charted: Bool, regulars: List<Giant> }
+
+// `calls` are the places that the robot has called at today, in order.
+pub data Survey { marks: List<Landmark>, calls: List<Place> }
+
+pub fn Survey.new(log: Journal, day: Day) -> Survey {
+  marks = Place.all.filter(place => place.stands_on(day)).map(place => Landmark {
+    place,
+    is_charted: log.has_charted(place),
+    regulars: log.regulars_at(place),
+  })
+
+  landfalls = log.on(day).filter(entry => entry.note is :landfall(_))
+  Survey { marks, calls: landfalls.map(entry => entry.robot_at) }
+}
+
+pub fn Survey.draw(self, quill: Ink) {
+  draw_wake(quill, @calls)
+  for mark in @marks {
+    site = layout.site(mark.place)
+    quill.at(site.x, site.y, () => {
+      if not mark.is_charted { quill.pen.stroke_style = pencil }
+      landmarks.draw(Ink { ..quill, is_sketch: not mark.is_charted }, mark.place)
+    })
+  }
+}
+
+fn draw_wake(quill: Ink, calls: [Place]) {
+  var from = Place.dock
+  quill.pen.set_line_dash([2, 8])
+  for to in calls {
+    quill.stroke("#a8432c", 3, "M" + layout.course(from, to).map(at => "{at.x} {at.y}").join("L"))
+    from = to
+  }
+
+  quill.pen.set_line_dash([])
+}
