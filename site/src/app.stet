@@ -1,8 +1,11 @@
-import ./views/chart { Chart }
+import widgets/dialog
+import ./views/expedition { Expedition }
+import ./views/masthead { Masthead }
 
 view Page() {
-  <main>
-    <h1>"Voyages of the Floor Sweeper"</h1>
-    <Chart/>
+  <main class="light">
+    <Masthead/>
+    <Expedition/>
+    <dialog.ConfirmDialog/>
   </main>
 }

@@ -1,5 +1,52 @@
-// The week that's being played.
+// The week that's being played, and the robot's passage from one place to the next.
+import ./art/layout { Point, Pose }
+import ./rules/geography { Place }
 import ./rules/household { Household }
-import ./rules/voyage { Voyage }
+import ./rules/voyage { Move, Voyage }
 
-pub var week = Voyage(Household(1))
+const chart_units_per_ms = 0.8
+
+pub var week = Voyage(Household(2))
+
+// Where the robot is while it's between places.
+var under_way: Pose? = none
+
+// The clock for ripples and dust. It stands still for people who've asked for less motion.
+pub var seconds = 0.0
+
+pub live pose = @under_way else Pose { at: layout.berth(@week.robot_at) }
+
+task keep_time {
+  while not prefers_stillness() { @seconds = await Window.next_frame() / 1000.0 }
+}
+
+fn prefers_stillness() -> Bool { Window.matches_media("(prefers-reduced-motion: reduce)") }
+
+// A move counts once the robot has arrived, and any orders in the meantime are ignored.
+pub action order(move: Move) {
+  skip if running
+
+  match move {
+    :sail(place) if @week.can_sail_to(place) => await cruise_to(place)
+    :dock => await cruise_to(:dock)
+    else => {}
+  }
+
+  _ = @week.play(move)
+}
+
+fn cruise_to(place: Place) {
+  if prefers_stillness() { return }
+  points = layout.course(@week.robot_at, place)
+  duration = 400.0 + layout.length(points) / chart_units_per_ms
+  start = await Window.next_frame()
+  loop {
+    part = (await Window.next_frame() - start) / duration
+    if part >= 1.0 { break }
+    @under_way = layout.pose_along(points, eased(part))
+  }
+
+  @under_way = none
+}
+
+fn eased(part: F64) -> F64 { part * part * (3.0 - 2.0 * part) }

@@ -24,9 +24,9 @@ pub table walls(room: Room) -> Walls {
   :hall        => Walls { left: 40, top: 282, right: 920, bottom: 402 }
   :living_room => Walls { left: 40, top: 40, right: 500, bottom: 255, door: 250 }
   :kitchen     => Walls { left: 527, top: 56, right: 830, bottom: 255, door: 675 }
-  :bedroom     => Walls { left: 40, top: 429, right: 368, bottom: 642, door: 205 }
-  :bathroom    => Walls { left: 395, top: 429, right: 578, bottom: 642, door: 487 }
-  :spare_room  => Walls { left: 605, top: 429, right: 920, bottom: 642, door: 650 }
+  :bedroom     => Walls { left: 40, top: 429, right: 368, bottom: 630, door: 205 }
+  :bathroom    => Walls { left: 395, top: 429, right: 578, bottom: 630, door: 487 }
+  :spare_room  => Walls { left: 605, top: 429, right: 920, bottom: 630, door: 650 }
 }
 
 // The middle of a place.

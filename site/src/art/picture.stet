@@ -4,16 +4,17 @@ import ./ink { Ink, sepia }
 import ./layout
 import ./sea
 import ./survey { Survey }
+import ./traffic { Traffic }
 
 // Canvases have this many pixels for each unit of a drawing, which keeps lines sharp on a dense
 // screen.
 pub const density = 2.0
 
-pub type Picture = sea | survey(Survey)
+pub type Picture = sea | survey(Survey) | traffic(Traffic)
 
 pub fn Picture.size(self) -> (F64, F64) {
   match self {
-    :sea | :survey(_) => (layout.width, layout.height)
+    :sea | :survey(_) | :traffic(_) => (layout.width, layout.height)
   }
 }
 
@@ -29,5 +30,6 @@ pub fn Picture.paint(self, pen: CanvasRenderingContext2D) {
   match self {
     :sea => sea.draw(quill)
     :survey(known) => known.draw(quill)
+    :traffic(moving) => moving.draw(quill)
   }
 }

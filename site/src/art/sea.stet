@@ -30,10 +30,10 @@ pub fn draw(quill: Ink) {
 pub table name_spot(room: Room) -> Point {
   :hall        => Point(440, 382)
   :living_room => Point(418, 74)
-  :kitchen     => Point(678, 82)
-  :bedroom     => Point(204, 627)
-  :bathroom    => Point(487, 627)
-  :spare_room  => Point(762, 627)
+  :kitchen     => Point(678, 42)
+  :bedroom     => Point(204, 657)
+  :bathroom    => Point(487, 657)
+  :spare_room  => Point(762, 657)
 }
 
 // The walls, as a shaky hand would draw them.

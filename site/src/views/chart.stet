@@ -1,13 +1,65 @@
 // The chart, with a button on each place to sail there.
+import icons { Icon }
+import ../art/layout
 import ../art/survey { Landmark, Survey }
+import ../art/traffic { Traffic }
 import ../play
+import ../rules/geography { fare }
+import ../words/prose { capitalized, listed }
 import ./canvas { Canvas }
 
 pub view Chart() {
   live known = Survey(play.week.journal, play.week.day)
+  live rumors = play.week.journal.rumors()
+  live is_daylight = play.week.phase == :daylight
+  live epicenter = if @is_daylight { play.week.journal.epicenter(play.week.day) } else { none }
+  live moving = Traffic {
+    robot: play.pose,
+    epicenter: @epicenter,
+    rumors: @rumors,
+    seconds: play.seconds,
+  }
 
-  <section class="chart" aria-label="Chart">
+  <section class="chart" class.dusk={not @is_daylight} aria-label="Chart">
     <Canvas id="sea" shown={:sea}/>
     <Canvas id="survey" shown={:survey(@known)}/>
+    <Canvas id="traffic" shown={:traffic(@moving)}/>
+    for mark in @known.marks { <Destination mark={mark}/> }
   </section>
+}
+
+view Destination(mark: Landmark) {
+  live site = layout.site(mark.place)
+  live is_here = mark.place == play.week.robot_at
+  live is_in_range = play.week.can_sail_to(mark.place)
+
+  // A disabled button would lose the keyboard's focus on arrival, so this only says that it is.
+  <button
+    class="plain destination"
+    id="to-{mark.place.name}"
+    style.left="{100.0 * @site.x / layout.width}%"
+    style.top="{100.0 * @site.y / layout.height}%"
+    aria-label="Sail to {mark.place.grand}"
+    aria-describedby="about-{mark.place.name}"
+    aria-disabled={not @is_in_range}
+    aria-current={@is_here}
+    on.click={play.order(:sail(mark.place))}
+  >
+    <span class="ribbon">{capitalized(mark.place.grand)}</span>
+    <span class="tags" id="about-{mark.place.name}">
+      if @is_in_range {
+        <span class="fare">
+          <Icon name={icons.zap}/>
+          <span class="sr-only">"Charge needed: "</span>
+          "{fare(play.week.robot_at, mark.place)}"
+        </span>
+      }
+      for giant in mark.regulars {
+        <span class="prints" style.background-color={giant.color}>
+          <Icon name={icons.footprints}/>
+          <span class="sr-only">"{giant.grand} walks here"</span>
+        </span>
+      }
+    </span>
+  </button>
 }

@@ -1,0 +1,88 @@
+import test_tabs { BrowserTab, TestColor, css, wait }
+import ../steps { charge, end_day, entries, open_number_2, sail }
+
+with test_tabs
+
+const robot_lamp = TestColor { r: 0x62, g: 0xc4, b: 0x6b, a: 255 }
+const blank_paper = TestColor { r: 0xef, g: 0xe6, b: 0xcc, a: 255 }
+
+test "the floor is drawn as sea, and the walls as land" {
+  tab = open_number_2()
+  (floor, wall) = (color(tab, "#sea", 400, 340), color(tab, "#sea", 513, 150))
+  expect floor.g > floor.r and wall.r > wall.g
+}
+
+test "the dock is inked in, the rest is only sketched, and there are no mountains yet" {
+  tab = open_number_2()
+  expect color(tab, "#survey", 108, 338).g == 0x53
+  expect color(tab, "#survey", 866, 330) == blank_paper
+  expect color(tab, "#survey", 838, 520).a == 0
+}
+
+test "an expedition moves the robot, spends charge, inks the place in and is written up" {
+  tab = open_number_2()
+  expect color(tab, "#traffic", 178, 338) == robot_lamp
+  sail(tab, "Black Cliff")
+  expect color(tab, "#traffic", 810, 338) == robot_lamp and color(tab, "#traffic", 178, 338).a == 0
+  expect color(tab, "#survey", 866, 330).r == 0x2a
+  expect charge(tab) == "Charge: 5 of 6"
+  expect entries(tab).any(line => line.starts_with("I discovered the Black Cliff."))
+}
+
+test "a place's tags give its fare, and who walks there once that's known" {
+  tab = open_number_2()
+  expect tab.texts(css("#about-bath")) == ["Charge needed: 2"]
+  expect tab.texts(css("#about-shoes")) == ["Charge needed: 1"]
+  sail(tab, "White Leviathan")
+  expect tab.texts(css("#about-bath")) == ["Squeak the Red walks here"]
+}
+
+test "a room has a mark for each thing that fell there, until it's found" {
+  tab = open_number_2()
+  expect color(tab, "#traffic", 397, 102).a == 255 and color(tab, "#traffic", 439, 102).a == 255
+  sail(tab, "Lone Tree")
+  expect color(tab, "#traffic", 397, 102).a < 255 and color(tab, "#traffic", 418, 102).a == 255
+  sail(tab, "Woolen Steppe")
+  expect color(tab, "#traffic", 418, 102).a == 0
+}
+
+test "orders that are given under way are ignored" {
+  tab = open_number_2()
+  tab.click("Sail to the Four Pillars")
+  tab.click("Sail to the Black Cliff")
+  tab.click("End the day")
+  wait(6s)
+  expect charge(tab) == "Charge: 4 of 6"
+  expect tab.is_visible("Choose a place on the chart.")
+}
+
+test "a flat battery goes nowhere until morning" {
+  tab = open_number_2()
+  for place in ["Four Pillars", "Endless Night", "Serpent Marsh", "Black Cliff"] {
+    sail(tab, place)
+  }
+
+  expect tab.texts(css(".destination[aria-current=true] .ribbon")) == ["The Serpent Marsh"]
+  expect tab.is_visible("No charge to sail farther.")
+  end_day(tab)
+  tab.click("Wake on Tuesday")
+  expect charge(tab) == "Charge: 6 of 6"
+  expect tab.texts(css("li[aria-current=true]")) == ["Tue"]
+}
+
+test "a day isn't thrown away without asking" {
+  tab = open_number_2()
+  tab.click("End the day")
+  tab.click("Stay in port")
+  wait(3s)
+  tab.double_click("Wake on Tuesday")
+  tab.click("Keep exploring")
+  wait(3s)
+  expect tab.is_visible("Choose a place on the chart.")
+}
+
+// The color of one layer, at a point in the chart's own units.
+fn color(tab: BrowserTab, layer: Str, x: F64, y: F64) -> TestColor {
+  scale = tab.bounding_box(css(layer)).width / layout.width
+  tab.color_at(css(layer), x * scale, y * scale)
+}

@@ -1,0 +1,25 @@
+.expedition {
+  display: grid;
+  grid-template: "map book" auto "cargo book" 1fr / minmax(0, 1.72fr) minmax(0, 1fr);
+  gap: 0.75rem 1rem;
+}
+
+.map { grid-area: map }
+
+/* The book is as tall as its neighbors, however long the journal grows. */
+.book { grid-area: book; display: flex; flex-direction: column; contain: size; overflow: hidden }
+
+footer {
+  display: flex;
+  align-items: center;
+  justify-content: space-between;
+  gap: 0.5rem;
+  padding: 0.55rem 1.1rem;
+  border-top: 1px solid var(--rule);
+}
+
+footer p { margin: 0; font-style: italic }
+
+@media (width < 900px) {
+  .expedition { grid-template: "map" auto "book" 36rem "cargo" auto / minmax(0, 1fr) }
+}

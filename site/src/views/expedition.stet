@@ -1,0 +1,64 @@
+// The screen on which the week is played.
+import widgets/dialog
+import ../play
+import ../rules/geography { Place, full_charge }
+import ./chart { Chart }
+import ./log { Logbook }
+
+pub view Expedition() {
+  <div class="expedition">
+    <div class="map"><Chart/></div>
+    <section class="book sheet" aria-label="The robot's report">
+      <Logbook></Logbook>
+      <Helm/>
+    </section>
+  </div>
+}
+
+// Says what to do next, and has the one button that moves the week along.
+view Helm() {
+  live can_sail = Place.all.any(place => play.week.can_sail_to(place))
+  live is_dusk = play.week.phase == :dusk
+  live tomorrow = play.week.day.next()
+
+  <footer>
+    <p role="status">
+      if play.order.running {
+        "Under way…"
+      } else if @is_dusk {
+        "Dusk falls on {play.week.day.title}."
+      } else if @can_sail {
+        "Choose a place on the chart."
+      } else {
+        "No charge to sail farther."
+      }
+    </p>
+    <button
+      class.primary={not @can_sail}
+      on.click={if @is_dusk { play.order(:sleep) } else { end_day() }}
+    >
+      if not @is_dusk {
+        "End the day"
+      } else if @tomorrow is some(day) {
+        "Wake on {day.title}"
+      } else {
+        "Close the journal"
+      }
+    </button>
+  </footer>
+}
+
+// Without the question, a double click on waking would throw a whole day away.
+action end_day() {
+  skip if running
+
+  if play.order.running { return }
+  if play.week.charge == full_charge {
+    question = "End the day without sailing anywhere?"
+    if not await dialog.confirm(question, accept: "Stay in port", decline: "Keep exploring") {
+      return
+    }
+  }
+
+  play.order(:dock)
+}

@@ -1,0 +1,33 @@
+.pages {
+  flex: 1;
+  min-height: 0;
+  padding: 0 1.1rem 0.9rem;
+  overflow-y: auto;
+  scrollbar-color: var(--rule) transparent;
+}
+
+h2 {
+  margin: 1rem 0 0.4rem;
+  color: var(--rust);
+  font-size: 1.15rem;
+  font-variant: small-caps;
+  letter-spacing: 0.06em;
+  text-align: center;
+}
+
+.entry {
+  display: grid;
+  grid-template-columns: 1.5rem 1fr;
+  margin: 0.3rem 0;
+  line-height: 1.35;
+  animation: wet-ink 3s;
+}
+
+.sense { color: var(--faded); font-size: 0.8rem; padding-top: 0.1rem }
+.landfall { margin-top: 0.6rem; padding-top: 0.6rem; border-top: 1px solid var(--rule) }
+.alarm { color: #9c2318; font-weight: 700 }
+.news { margin: 0.5rem -0.5rem; padding: 0.5rem; border-radius: var(--radius); background: #272e571c }
+
+@keyframes wet-ink {
+  from { background-color: #f6cf5580 }
+}

@@ -1,0 +1,45 @@
+// The journal, as the robot has written it so far.
+import icons { Icon }
+import ../play
+import ../rules/geography { Day }
+import ../rules/journal { Entry }
+import ../words/narration { narrate }
+
+// `children` come after the latest entry, and scroll with it.
+pub view Logbook(children: view()) {
+  <div
+    class="pages"
+    tabindex="0"
+    role="group"
+    aria-label="Journal"
+    follow={play.week.journal.entries.size}
+  >
+    <div role="log">
+      for day in Day.all if not play.week.day.is_before(day) {
+        <h2>"The {day.ordinal} Day"</h2>
+        for i, entry in play.week.journal.on(day) key i { <Line entry={entry}/> }
+      }
+    </div>
+    children()
+  </div>
+}
+
+view Line(entry: Entry) {
+  <p
+    class="entry"
+    class.landfall={entry.note is :landfall(_) | :quiet_dusk}
+    class.alarm={entry.note is :fall(_, true)}
+    class.news={entry.note is :halt(_, _, _, _) | :emptied(_, _)}
+  >
+    <span class="sense" title="By {entry.source.sense.name}">
+      match entry.source.sense {
+        :sight => <Icon name={icons.eye}/>
+        :touch => <Icon name={icons.circle_dot}/>
+        :smell => <Icon name={icons.wind}/>
+        :hearing => <Icon name={icons.ear}/>
+        :tremor => <Icon name={icons.activity}/>
+      }
+    </span>
+    {narrate(entry, play.week.home.cast)}
+  </p>
+}

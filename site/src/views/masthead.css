@@ -1,0 +1,20 @@
+header { display: flex; flex-wrap: wrap; align-items: center; gap: 0.4rem 1.25rem }
+
+h1 { margin: 0 auto 0 0; color: var(--paper); font-size: 1.7rem; letter-spacing: 0 }
+h1 i { color: var(--gold); font-weight: 400 }
+
+ol { display: flex; margin: 0; padding: 0; list-style: none; font-size: 0.9rem }
+li { margin: 0; padding: 0.1rem 0.45rem; border-radius: 1rem }
+li.past { opacity: 0.6; text-decoration: line-through }
+li[aria-current="true"] { background: var(--gold); color: var(--ink); font-weight: 700 }
+
+.battery { display: flex; align-items: center; gap: 3px; color: var(--gold) }
+.battery span { width: 0.6rem; height: 1.1rem; border: 1px solid; border-radius: 2px; transition: background 0.4s }
+.battery .full { background: var(--gold) }
+
+@media (width < 600px) {
+  header { column-gap: 0.5rem }
+  h1 { font-size: 1.45rem }
+  ol { margin-right: auto }
+  li { padding-inline: 0.35rem }
+}

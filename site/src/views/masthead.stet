@@ -1,0 +1,23 @@
+// The top of the page, with the day and the robot's charge.
+import icons { Icon }
+import ../play
+import ../rules/geography { Day, full_charge }
+
+pub view Masthead() {
+  <header>
+    <h1><i>"Voyages of the "</i>"Floor Sweeper"</h1>
+    if play.week.phase != :over {
+      <ol aria-label="The week">
+        for day in Day.all {
+          <li aria-current={day == play.week.day} class.past={day.is_before(play.week.day)}>
+            {day.title.first_bytes(3)}
+          </li>
+        }
+      </ol>
+      <div class="battery" role="img" aria-label="Charge: {play.week.charge} of {full_charge}">
+        <Icon name={icons.zap}/>
+        for cell in 0..full_charge { <span class.full={cell < play.week.charge}></span> }
+      </div>
+    }
+  </header>
+}
