@@ -18,7 +18,13 @@ pub fn sail(tab: BrowserTab, place: Str) {
 
 pub fn end_day(tab: BrowserTab) {
   tab.click("End the day")
+  if tab.is_visible("Stay in port") { tab.click("Stay in port") }
   wait(3s)
+}
+
+pub fn next_morning(tab: BrowserTab) {
+  end_day(tab)
+  tab.click(css(".book footer button"))
 }
 
 pub fn entries(tab: BrowserTab) -> List<Text> { tab.texts(css(".entry")) }

@@ -1,20 +1,23 @@
 // A picture is a plain value, so a canvas only has to be painted again when that value changes.
 import browser
+import ../rules/finds { Find }
 import ./ink { Ink, sepia }
 import ./layout
 import ./sea
 import ./survey { Survey }
 import ./traffic { Traffic }
+import ./trinkets
 
 // Canvases have this many pixels for each unit of a drawing, which keeps lines sharp on a dense
 // screen.
 pub const density = 2.0
 
-pub type Picture = sea | survey(Survey) | traffic(Traffic)
+pub type Picture = sea | survey(Survey) | traffic(Traffic) | trinket(Find)
 
 pub fn Picture.size(self) -> (F64, F64) {
   match self {
     :sea | :survey(_) | :traffic(_) => (layout.width, layout.height)
+    :trinket(_) => (64.0, 64.0)
   }
 }
 
@@ -31,5 +34,6 @@ pub fn Picture.paint(self, pen: CanvasRenderingContext2D) {
     :sea => sea.draw(quill)
     :survey(known) => known.draw(quill)
     :traffic(moving) => moving.draw(quill)
+    :trinket(find) => quill.at(32, 32, () => trinkets.draw(quill, find), turns: -0.02)
   }
 }

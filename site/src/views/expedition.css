@@ -5,6 +5,7 @@
 }
 
 .map { grid-area: map }
+.stowage { grid-area: cargo }
 
 /* The book is as tall as its neighbors, however long the journal grows. */
 .book { grid-area: book; display: flex; flex-direction: column; contain: size; overflow: hidden }

@@ -2,6 +2,7 @@
 import widgets/dialog
 import ../play
 import ../rules/geography { Place, full_charge }
+import ./cargo { Cargo, Underfoot }
 import ./chart { Chart }
 import ./log { Logbook }
 
@@ -9,9 +10,10 @@ pub view Expedition() {
   <div class="expedition">
     <div class="map"><Chart/></div>
     <section class="book sheet" aria-label="The robot's report">
-      <Logbook></Logbook>
+      <Logbook><Underfoot/></Logbook>
       <Helm/>
     </section>
+    <div class="stowage"><Cargo/></div>
   </div>
 }
 
