@@ -7,17 +7,19 @@ import ./sea
 import ./survey { Survey }
 import ./traffic { Traffic }
 import ./trinkets
+import ./vista { Vista }
 
 // Canvases have this many pixels for each unit of a drawing, which keeps lines sharp on a dense
 // screen.
 pub const density = 2.0
 
-pub type Picture = sea | survey(Survey) | traffic(Traffic) | trinket(Find)
+pub type Picture = sea | survey(Survey) | traffic(Traffic) | trinket(Find) | vista(Vista)
 
 pub fn Picture.size(self) -> (F64, F64) {
   match self {
     :sea | :survey(_) | :traffic(_) => (layout.width, layout.height)
     :trinket(_) => (64.0, 64.0)
+    :vista(_) => (vista.width, vista.height)
   }
 }
 
@@ -35,5 +37,6 @@ pub fn Picture.paint(self, pen: CanvasRenderingContext2D) {
     :survey(known) => known.draw(quill)
     :traffic(moving) => moving.draw(quill)
     :trinket(find) => quill.at(32, 32, () => trinkets.draw(quill, find), turns: -0.02)
+    :vista(sight) => sight.draw(quill)
   }
 }

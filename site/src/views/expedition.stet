@@ -5,11 +5,13 @@ import ../rules/geography { Place, full_charge }
 import ./cargo { Cargo, Underfoot }
 import ./chart { Chart }
 import ./log { Logbook }
+import ./lookout { Lookout }
 
 pub view Expedition() {
   <div class="expedition">
     <div class="map"><Chart/></div>
     <section class="book sheet" aria-label="The robot's report">
+      <Lookout/>
       <Logbook><Underfoot/></Logbook>
       <Helm/>
     </section>
