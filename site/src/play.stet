@@ -1,12 +1,18 @@
 // The week that's being played, and the robot's passage from one place to the next.
+import storage
 import ./art/layout { Point, Pose }
 import ./rules/geography { Place }
-import ./rules/household { Household }
+import ./rules/household { HouseNumber, Household, last_house }
+import ./rules/record { Record }
 import ./rules/voyage { Move, Voyage }
 
 const chart_units_per_ms = 0.8
 
-pub var week = Voyage(Household(2))
+var first_house = random_house()
+live saved = storage.slot("voyage", Record { house: @first_house })
+
+pub live house = @saved.value.house
+pub live week = @saved.value.replay()
 
 // Where the robot is while it's between places.
 var under_way: Pose? = none
@@ -26,14 +32,35 @@ fn prefers_stillness() -> Bool { Window.matches_media("(prefers-reduced-motion: 
 pub action order(move: Move) {
   skip if running
 
+  before = @saved.value
   match move {
     :sail(place) if @week.can_sail_to(place) => await cruise_to(place)
     :dock => await cruise_to(:dock)
     else => {}
   }
 
-  _ = @week.play(move)
+  var trial = before.replay()
+  if not trial.play(move) { return }
+
+  // If the week has gone on in another tab, this order is out of date.
+  @saved.change(it => if it == before { it.moves.push(move) })
 }
+
+pub fn start_over(number: HouseNumber) {
+  order.stop()
+  @under_way = none
+  @saved.set(Record { house: number })
+}
+
+// A household that's going through something other than this one is.
+pub fn suggest_house() -> HouseNumber {
+  loop {
+    number = random_house()
+    if Household(number).situation != @week.home.situation { return number }
+  }
+}
+
+fn random_house() -> HouseNumber { 1 + Random.below(last_house) }
 
 fn cruise_to(place: Place) {
   if prefers_stillness() { return }

@@ -1,25 +1,28 @@
 // Steps that the page tests share.
-import test_tabs { BrowserTab, css, open_blank_tab, wait }
+import json
+import test_tabs { BrowserTab, css, open_blank_tab }
+import ./rules/record { Record }
+import ./rules/voyage { Move }
 
 // At number 2, Robin (Old Stripes) has a job in Halifax, and Frankie (Squeak the Red) has doubts.
 // Robin haunts the plant, the rug and the laundry, and Frankie the sofa, the bath and the desk. On
 // Monday, Robin's key is behind the plant and a button is under the rug.
-pub fn open_number_2() -> BrowserTab {
+//
+// Without motion, the robot arrives at once.
+pub fn open_number_2(moves: List<Move> = [], has_motion: Bool = false) -> BrowserTab {
   tab = open_blank_tab()
+  tab.store(:local, "voyage", json.encode(Record { house: 2, moves }))
+  tab.set_reduced_motion(not has_motion)
   tab.visit("/")
-  tab.set_frame_rate(2)
+  tab.set_frame_rate(4)
   tab
 }
 
-pub fn sail(tab: BrowserTab, place: Str) {
-  tab.click("Sail to the {place}")
-  wait(3s)
-}
+pub fn sail(tab: BrowserTab, place: Str) { tab.click("Sail to the {place}") }
 
 pub fn end_day(tab: BrowserTab) {
   tab.click("End the day")
   if tab.is_visible("Stay in port") { tab.click("Stay in port") }
-  wait(3s)
 }
 
 pub fn next_morning(tab: BrowserTab) {

@@ -47,8 +47,9 @@ test "a room has a mark for each thing that fell there, until it's found" {
 }
 
 test "orders that are given under way are ignored" {
-  tab = open_number_2()
+  tab = open_number_2(has_motion: true)
   tab.click("Sail to the Four Pillars")
+  expect tab.is_visible("Under way…")
   tab.click("Sail to the Black Cliff")
   tab.click("End the day")
   wait(6s)

@@ -12,7 +12,6 @@ fn shows_green_heel(tab: BrowserTab) -> Bool {
 
 test "a giant's feet are drawn only where and when the giant is there" {
   tab = open_number_2()
-  tab.set_reduced_motion(true)
   expect tab.name_of(css("figure")) == "The Home Light, from the floor"
   sail(tab, "Velvet Cavern")
   expect tab.name_of(css("figure")) == "The Velvet Cavern, with Old Stripes"

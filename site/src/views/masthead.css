@@ -12,6 +12,9 @@ li[aria-current="true"] { background: var(--gold); color: var(--ink); font-weigh
 .battery span { width: 0.6rem; height: 1.1rem; border: 1px solid; border-radius: 2px; transition: background 0.4s }
 .battery .full { background: var(--gold) }
 
+button { border: 1px solid #f5ebd055; color: var(--paper); background: none }
+button:hover { background: #f5ebd022 }
+
 @media (width < 600px) {
   header { column-gap: 0.5rem }
   h1 { font-size: 1.45rem }

@@ -2,8 +2,11 @@
 import icons { Icon }
 import ../play
 import ../rules/geography { Day, full_charge }
+import ./new_home { NewHome }
 
 pub view Masthead() {
+  var is_moving = false
+
   <header>
     <h1><i>"Voyages of the "</i>"Floor Sweeper"</h1>
     if play.week.phase != :over {
@@ -19,5 +22,15 @@ pub view Masthead() {
         for cell in 0..full_charge { <span class.full={cell < play.week.charge}></span> }
       </div>
     }
+    <div class="row">
+      <button
+        class="small"
+        aria-label="No. {play.house}: change household"
+        on.click={@is_moving = true}
+      >
+        <Icon name={icons.house}/>"No. {play.house}"
+      </button>
+    </div>
   </header>
+  if @is_moving { <NewHome on.close={@is_moving = false}/> }
 }

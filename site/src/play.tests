@@ -1,0 +1,61 @@
+import test_tabs { css, open_blank_tab, open_tab, wait }
+import ./steps { charge, entries, open_number_2, sail }
+
+with test_tabs
+
+const number_field = "House number, from 1 to 9999"
+
+test "a reload keeps the week" {
+  tab = open_number_2()
+  sail(tab, "Lone Tree")
+  tab.click("Swallow: the Brass Tooth")
+  written = entries(tab)
+  tab.reload()
+  expect entries(tab) == written and tab.count(css(".bin canvas")) == 1
+}
+
+test "an order is dropped if another tab moves first" {
+  first = open_number_2(has_motion: true)
+  second = open_tab("/")
+  second.set_frame_rate(4)
+  first.click("Sail to the Four Pillars")
+  second.click("Sail to the Endless Night")
+  wait(3s)
+  expect charge(first) == "Charge: 4 of 6"
+  expect entries(first) == entries(second)
+}
+
+test "moving house needs a real number, and can be called off" {
+  tab = open_number_2(moves: [:sail(:sofa)])
+  tab.click("No. 2: change household")
+  for wrong in ["", "0", "10000", "six"] {
+    tab.type(number_field, wrong)
+    tab.press("enter")
+    expect tab.is_disabled("Move in")
+  }
+
+  tab.click("Stay here")
+  expect charge(tab) == "Charge: 4 of 6"
+}
+
+test "moving house in the middle of a passage starts afresh" {
+  tab = open_number_2(has_motion: true)
+  tab.click("Sail to the Four Pillars")
+  tab.click("No. 2: change household")
+  tab.type(number_field, "2")
+  tab.click("Move in")
+  wait(3s)
+  expect charge(tab) == "Charge: 6 of 6"
+}
+
+test "a save can't cheat" {
+  tab = open_number_2(moves: [:handle(:keep, :house_key), :sail(:boxes), :sleep])
+  expect charge(tab) == "Charge: 6 of 6" and tab.count(css(".find")) == 0
+}
+
+test "a damaged save gives a new week" {
+  tab = open_blank_tab()
+  tab.store(:local, "voyage", `{"house":-4}`)
+  tab.visit("/")
+  expect charge(tab) == "Charge: 6 of 6"
+}

@@ -1,0 +1,14 @@
+// What's saved of a week. It's only the moves, which are played again under the rules, so a save
+// can't describe a week that couldn't have happened.
+import json { Json }
+import ./household { HouseNumber, Household }
+import ./voyage { Move, Voyage }
+
+pub data Record { house: HouseNumber, moves: List<Move> = [] }
+Record is Json
+
+pub fn Record.replay(self) -> Voyage {
+  var week = Voyage(Household(@house))
+  for move in @moves { _ = week.play(move) }
+  week
+}

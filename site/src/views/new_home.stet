@@ -1,0 +1,28 @@
+// The dialog for starting again in another household.
+import widgets/dialog
+import ../play
+import ../rules/household { HouseNumber }
+
+pub view NewHome(on.close) {
+  var house: HouseNumber? = play.suggest_house()
+
+  fn move_in() {
+    play.start_over(@house else return)
+    on.close()
+  }
+
+  <dialog.Dialog aria-label="Another household" on.close={on.close()}>
+    <form on.submit={move_in()}>
+      <h2>"Another household"</h2>
+      <p>
+        "Each number has its own people and troubles, so you can replay one or give it to a friend. "
+        "This replaces your week at No. {play.house}."
+      </p>
+      <label>"House number, from 1 to 9999" <input inputmode="numeric" value={edit @house}/></label>
+      <footer>
+        <button type="button" on.click={on.close()}>"Stay here"</button>
+        <button class="primary" disabled={@house is none}>"Move in"</button>
+      </footer>
+    </form>
+  </dialog.Dialog>
+}
