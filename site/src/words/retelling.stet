@@ -1,0 +1,110 @@
+// The week in plain words, each part beside the robot's account of it.
+import ../rules/finds { Find }
+import ../rules/floor { Deed, Emptying, Item }
+import ../rules/geography { Day, Place }
+import ../rules/household { Household }
+import ../rules/journal { Entry }
+import ../rules/senses { can_sense }
+import ../rules/story { Ending, Telling }
+import ../rules/voyage { Voyage }
+import ./narration { narrate, with_giants }
+import ./prose { capitalized, listed, with_names }
+
+// `warmth` is how much closer this brought the two people.
+pub data Passage { heroic: Text, plain: Text, find: Find? = none, warmth: Int = 0 }
+
+pub fn opening(home: Household) -> Passage {
+  (lead, partner) = (home.cast.lead, home.cast.partner)
+  Passage {
+    heroic: "In those days two giants walked the world, {lead.grand} and {partner.grand}. They "
+      + "were put there to drop crumbs, and knew nothing of sorrow.",
+    plain: plainly(home, "{capitalized(lead.plain)} were $A's, and {partner.plain} were $B's. ")
+      + plainly(home, home.situation.story().premise),
+  }
+}
+
+pub fn passages(week: Voyage, day: Day) -> List<Passage> {
+  var told: List<Passage> = [scene(week, day)]
+  told.append(week.journal.on(day).filter_map(entry => event(week, entry)))
+  told
+}
+
+pub fn ending(week: Voyage) -> Ending {
+  end = week.home.situation.story().ending(week.floor.warmth_after(Day.all.size))
+  Ending {
+    title: end.title,
+    plain: plainly(week.home, end.plain),
+    heroic: with_giants(end.heroic, week.home.cast),
+  }
+}
+
+// What became of a lost thing by the end of the week.
+pub fn fate(home: Household, item: Item) -> Text {
+  whereabouts: Text = match item.spot {
+    :found(discovery) =>
+      return "{home.person(discovery.finder).name} found it on {discovery.day.title}."
+    :not_yet_lost => return "It hasn't been lost."
+    :hidden(place) => "It stayed {place.nook} {place.plain}."
+    :in_view(place) => "It lay by {place.plain}, where nobody went."
+    :in_hold => "The robot still has it."
+    :in_bin => "It's still in the robot's bin."
+    :thrown_out => "It went out with the trash."
+  }
+
+  "{whereabouts} {plainly(home, item.thread.if_unseen)}"
+}
+
+fn plainly(home: Household, text: Str) -> Text {
+  with_names(text, home.lead.name, home.partner.name).replace("$X", home.detail)
+}
+
+fn scene(week: Voyage, day: Day) -> Passage {
+  played = week.scene_on(day)
+  missed = played.signs.filter(sign => not can_sense(played.place, played.source_of(sign)))
+  asides = missed.map(sign => " Over the robot's head, {sign.height_cm} cm up: {sign.text}.")
+  sensed = week.journal.on(day).filter(entry => entry.note is :sign(_))
+  Passage {
+    heroic: sensed.map(entry => narrate(entry, week.home.cast)).join(" "),
+    plain: plainly(week.home, played.plain + asides.join("")),
+  }
+}
+
+fn event(week: Voyage, entry: Entry) -> Passage? {
+  heroic = narrate(entry, week.home.cast)
+  match entry.note {
+    :did(deed, find) => Passage { heroic, plain: deed_done(deed, find, entry.robot_at), find }
+    :emptied(emptying, swallowed) => Passage { heroic, plain: bin_emptied(emptying, swallowed) }
+    :halt(_, find, _, _) => reaction(week, find, heroic)
+    else => none
+  }
+}
+
+fn reaction(week: Voyage, find: Find, heroic: Str) -> Passage? {
+  item = try week.floor.items.first_where(lost => lost.thread.find == find)
+  :found(discovery) = item.spot else return none
+  name = week.home.person(discovery.finder).name
+  outcome = plainly(week.home, item.thread.reaction_of(discovery.finder).plain)
+  Passage {
+    heroic,
+    plain: "{name} came across {find.plain}, by {discovery.place.plain}. {outcome}",
+    find,
+    warmth: item.thread.warmth_from(discovery.finder),
+  }
+}
+
+fn deed_done(deed: Deed, find: Find, place: Place) -> Text {
+  match deed {
+    :swallow => "The robot vacuumed up {find.plain}."
+    :keep => "{capitalized(find.plain)} got stuck under the robot."
+    :push => "The robot left {find.plain} out on the floor, by {place.plain}."
+  }
+}
+
+fn bin_emptied(emptying: Emptying, swallowed: [Find]) -> Text {
+  things = listed(swallowed.map(find => Text(find.plain)))
+  match emptying {
+    :onto_floor => "The robot beeped until someone tipped its bin out. In it were {things}."
+    :into_trash if swallowed.is_empty() => "Someone emptied the robot's bin."
+    :into_trash => "Someone emptied the robot's bin without looking, and out went {things}."
+  }
+}
