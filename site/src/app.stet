@@ -1,11 +1,13 @@
 import widgets/dialog
+import ./play
 import ./views/expedition { Expedition }
+import ./views/finale { Finale }
 import ./views/masthead { Masthead }
 
 view Page() {
   <main class="light">
     <Masthead/>
-    <Expedition/>
+    if play.guess is some(guess) { <Finale guess={guess}/> } else { <Expedition/> }
     <dialog.ConfirmDialog/>
   </main>
 }

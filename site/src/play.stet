@@ -4,6 +4,7 @@ import ./art/layout { Point, Pose }
 import ./rules/geography { Place }
 import ./rules/household { HouseNumber, Household, last_house }
 import ./rules/record { Record }
+import ./rules/theory { Theory }
 import ./rules/voyage { Move, Voyage }
 
 const chart_units_per_ms = 0.8
@@ -13,6 +14,7 @@ live saved = storage.slot("voyage", Record { house: @first_house })
 
 pub live house = @saved.value.house
 pub live week = @saved.value.replay()
+pub live guess = if @week.phase == :over { @saved.value.guess } else { none }
 
 // Where the robot is while it's between places.
 var under_way: Pose? = none
@@ -44,6 +46,10 @@ pub action order(move: Move) {
 
   // If the week has gone on in another tab, this order is out of date.
   @saved.change(it => if it == before { it.moves.push(move) })
+}
+
+pub fn propose(answer: Theory) {
+  @saved.change(it => if it.replay().phase == :over and it.guess is none { it.guess = answer })
 }
 
 pub fn start_over(number: HouseNumber) {

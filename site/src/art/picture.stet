@@ -1,6 +1,8 @@
 // A picture is a plain value, so a canvas only has to be painted again when that value changes.
 import browser
 import ../rules/finds { Find }
+import ../rules/giants { Giant }
+import ./feet
 import ./ink { Ink, sepia }
 import ./layout
 import ./sea
@@ -13,12 +15,19 @@ import ./vista { Vista }
 // screen.
 pub const density = 2.0
 
-pub type Picture = sea | survey(Survey) | traffic(Traffic) | trinket(Find) | vista(Vista)
+pub type Picture =
+  | sea
+  | survey(Survey)
+  | traffic(Traffic)
+  | trinket(Find)
+  | vista(Vista)
+  | foot(Giant)
 
 pub fn Picture.size(self) -> (F64, F64) {
   match self {
     :sea | :survey(_) | :traffic(_) => (layout.width, layout.height)
     :trinket(_) => (64.0, 64.0)
+    :foot(_) => (120.0, 110.0)
     :vista(_) => (vista.width, vista.height)
   }
 }
@@ -38,5 +47,6 @@ pub fn Picture.paint(self, pen: CanvasRenderingContext2D) {
     :traffic(moving) => moving.draw(quill)
     :trinket(find) => quill.at(32, 32, () => trinkets.draw(quill, find), turns: -0.02)
     :vista(sight) => sight.draw(quill)
+    :foot(giant) => quill.at(70, 104, () => feet.draw(quill, giant))
   }
 }

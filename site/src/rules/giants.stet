@@ -1,4 +1,5 @@
 // The robot knows people only by their feet.
+import json { Json }
 import ./story { Role }
 
 pub table Giant | grand: Str       | plain: Str            | color: Literal {
@@ -7,6 +8,8 @@ pub table Giant | grand: Str       | plain: Str            | color: Literal {
   socks         | "Old Stripes"    | "the striped socks"   | "#1f7468"
   sneakers      | "Squeak the Red" | "the red sneakers"    | "#c02f3c"
 }
+
+Giant is Json
 
 pub data Cast { lead: Giant, partner: Giant }
 

@@ -2,9 +2,10 @@
 // can't describe a week that couldn't have happened.
 import json { Json }
 import ./household { HouseNumber, Household }
+import ./theory { Theory }
 import ./voyage { Move, Voyage }
 
-pub data Record { house: HouseNumber, moves: List<Move> = [] }
+pub data Record { house: HouseNumber, moves: List<Move> = [], guess: Theory? = none }
 Record is Json
 
 pub fn Record.replay(self) -> Voyage {

@@ -1,10 +1,18 @@
 // The things that a household may be going through.
+import json { Json }
 import ../rules/story { Story }
 import ./baby
 import ./moving
 import ./quarrel
 
-pub type Situation = move | quarrel | baby
+// `lead_did` finishes the question "Which giant …?"
+pub table Situation | label: Str   | lead_did: Str {
+  move              | "a move"     | "wanted to go"
+  quarrel           | "a quarrel"  | "was in the wrong"
+  baby              | "a new baby" | "was expecting"
+}
+
+Situation is Json
 
 pub fn Situation.story(self) -> Story {
   match self {

@@ -21,6 +21,10 @@ footer {
 
 footer p { margin: 0; font-style: italic }
 
+@media (width >= 900px) {
+  .over { row-gap: 0 }
+}
+
 @media (width < 900px) {
   .expedition { grid-template: "map" auto "book" 36rem "cargo" auto / minmax(0, 1fr) }
 }

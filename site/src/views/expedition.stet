@@ -6,16 +6,21 @@ import ./cargo { Cargo, Underfoot }
 import ./chart { Chart }
 import ./log { Logbook }
 import ./lookout { Lookout }
+import ./reckoning { Reckoning }
 
 pub view Expedition() {
-  <div class="expedition">
-    <div class="map"><Chart/></div>
+  live is_over = play.week.phase == :over
+
+  <div class="expedition" class.over={@is_over}>
+    <div class="map">
+      if @is_over { <Reckoning/> } else { <Chart/> }
+    </div>
     <section class="book sheet" aria-label="The robot's report">
-      <Lookout/>
+      if not @is_over { <Lookout/> }
       <Logbook><Underfoot/></Logbook>
-      <Helm/>
+      if not @is_over { <Helm/> }
     </section>
-    <div class="stowage"><Cargo/></div>
+    if not @is_over { <div class="stowage"><Cargo/></div> }
   </div>
 }
 

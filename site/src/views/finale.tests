@@ -1,0 +1,68 @@
+import test_tabs { BrowserTab, css }
+import ../rules/voyage { Move }
+import ../steps { charge, open_number_2 }
+
+with test_tabs
+
+// Robin gets the key back, Frankie gets the sweet peas, and the ad is swallowed. On Saturday,
+// Frankie treads on the picture hook.
+fn finish_week() -> BrowserTab {
+  var moves: List<Move> = [:sail(:plant), :handle(:push, :house_key), :dock, :sleep]
+  moves.append([:sail(:bed), :handle(:keep, :seed_packet), :sail(:bath)])
+  moves.append([:handle(:push, :seed_packet), :dock, :sleep])
+  moves.append([:sail(:laundry), :handle(:swallow, :rental_ad), :handle(:keep, :coin), :dock])
+  for _ in 0..4 { moves.append([:sleep, :dock]) }
+  tab = open_number_2(moves: moves)
+  tab.click("Close the journal")
+  tab
+}
+
+fn answer(situation: Str, giant: Str) -> BrowserTab {
+  tab = finish_week()
+  tab.click(situation)
+  tab.click(giant)
+  tab.click("Look up")
+  tab
+}
+
+test "nothing is given away until both questions are answered" {
+  tab = finish_week()
+  tab.click("A new baby")
+  expect tab.is_visible("And which giant was expecting?") and tab.is_disabled("Look up")
+  tab.click("Old Stripes")
+  expect not tab.has_text(css("main"), "Robin")
+  tab.click("Look up")
+  expect tab.has_text(css("main"), "The striped socks were Robin's")
+}
+
+test "the verdict says how much of the guess was right, and outlasts a reload" {
+  (situation, giant, start) = each(
+    ("A move", "Old Stripes", "You read the floor rightly. It was a move, and"),
+    ("A move", "Squeak the Red", "You were half right. It was a move, but"),
+    ("A quarrel", "Old Stripes", "You took it for a quarrel. In fact it was a move, and"),
+  )
+  tab = answer(situation, giant)
+  tab.reload()
+  expect tab.texts(css(".verdict")) == ["{start} it was Old Stripes who wanted to go."]
+}
+
+test "the retelling shows what each find did, and the ending that they add up to" {
+  tab = answer("A move", "Old Stripes")
+  expect tab.texts(css("h2")) == ["The Far Shore"]
+  expect tab.has_text(
+    css("#tuesday .truth"),
+    "Frankie came across the packet of sweet peas, by the bathtub.",
+  )
+  expect tab.has_text(css("#tuesday .heroic"), "where I last saw the Rattling Purse")
+  expect tab.has_text(css("#thursday .truth"), "ate noodles on the kitchen floor")
+  expect tab.has_text(css("#afterward .truth"), "Robin went ahead to Halifax")
+  expect tab.texts(css("mark"))
+    == ["It drew them closer.", "It drew them closer.", "It pushed them apart."]
+}
+
+test "the week can be lived again from the start" {
+  tab = answer("A move", "Old Stripes")
+  tab.click("Live this week again")
+  expect charge(tab) == "Charge: 6 of 6" and tab.texts(css(".pages h2")) == ["The First Day"]
+  expect tab.is_visible("No. 2: change household")
+}
