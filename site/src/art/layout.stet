@@ -131,3 +131,5 @@ pub fn length(points: [Point]) -> F64 {
   for i in 1..points.size { total += points[i - 1].distance_to(points[i]) }
   total
 }
+
+pub fn path_through(points: [Point]) -> Text { "M" + points.map(at => "{at.x} {at.y}").join("L") }

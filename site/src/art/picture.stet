@@ -5,6 +5,7 @@ import ../rules/giants { Giant }
 import ./feet
 import ./ink { Ink, sepia }
 import ./layout
+import ./plan
 import ./sea
 import ./survey { Survey }
 import ./traffic { Traffic }
@@ -17,6 +18,8 @@ pub const density = 2.0
 
 pub type Picture =
   | sea
+  | atlas
+  | plan
   | survey(Survey)
   | traffic(Traffic)
   | trinket(Find)
@@ -25,7 +28,7 @@ pub type Picture =
 
 pub fn Picture.size(self) -> (F64, F64) {
   match self {
-    :sea | :survey(_) | :traffic(_) => (layout.width, layout.height)
+    :sea | :atlas | :plan | :survey(_) | :traffic(_) => (layout.width, layout.height)
     :trinket(_) => (64.0, 64.0)
     :foot(_) => (120.0, 110.0)
     :vista(_) => (vista.width, vista.height)
@@ -43,6 +46,8 @@ pub fn Picture.paint(self, pen: CanvasRenderingContext2D) {
   quill = Ink { pen }
   match self {
     :sea => sea.draw(quill)
+    :atlas => survey.draw_atlas(quill)
+    :plan => plan.draw(quill)
     :survey(known) => known.draw(quill)
     :traffic(moving) => moving.draw(quill)
     :trinket(find) => quill.at(32, 32, () => trinkets.draw(quill, find), turns: -0.02)

@@ -41,9 +41,18 @@ fn draw_wake(quill: Ink, calls: [Place]) {
   var from = Place.dock
   quill.pen.set_line_dash([2, 8])
   for to in calls {
-    quill.stroke("#a8432c", 3, "M" + layout.course(from, to).map(at => "{at.x} {at.y}").join("L"))
+    quill.stroke("#a8432c", 3, layout.path_through(layout.course(from, to)))
     from = to
   }
 
   quill.pen.set_line_dash([])
+}
+
+// The finished chart, with every place inked in and named.
+pub fn draw_atlas(quill: Ink) {
+  for place in Place.all {
+    site = layout.site(place)
+    quill.at(site.x, site.y, () => landmarks.draw(quill, place))
+    quill.write(place.grand, site.x, site.y + 56.0, 16)
+  }
 }

@@ -5,6 +5,7 @@ import ../rules/theory { Theory }
 import ../words/retelling { Passage }
 import ./canvas { Canvas }
 import ./new_home { NewHome }
+import ./two_maps { TwoMaps }
 
 pub view Finale(guess: Theory) {
   var is_moving = false
@@ -15,6 +16,7 @@ pub view Finale(guess: Theory) {
       <h2 tabindex="-1" autofocus>{@end.title}</h2>
       <p class="verdict">{verdict(guess)}</p>
     </hgroup>
+    <TwoMaps/>
     <div class="pair headings">
       <p>"As the robot tells it"</p>
       <span></span>

@@ -66,3 +66,10 @@ test "the week can be lived again from the start" {
   expect charge(tab) == "Charge: 6 of 6" and tab.texts(css(".pages h2")) == ["The First Day"]
   expect tab.is_visible("No. 2: change household")
 }
+
+test "the divider uncovers the floor plan" {
+  tab = answer("A move", "Old Stripes")
+  whole = tab.bounding_box(css(".maps")).width
+  tab.type(css(".maps input"), "25")
+  expect (tab.bounding_box(css(".uncovered")).width - 0.75 * whole).abs() < 1.0
+}
