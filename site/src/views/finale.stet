@@ -4,6 +4,7 @@ import ../rules/geography { Day }
 import ../rules/theory { Theory }
 import ../words/retelling { Passage }
 import ./canvas { Canvas }
+import ./glossary { Glossary }
 import ./new_home { NewHome }
 import ./two_maps { TwoMaps }
 
@@ -32,6 +33,10 @@ pub view Finale(guess: Theory) {
     <section id="afterward">
       <h3>"Afterward"</h3>
       <Pair passage={Passage { heroic: @end.heroic, plain: @end.plain }}/>
+    </section>
+    <section>
+      <h3>"Lost property"</h3>
+      <Glossary/>
     </section>
     <footer>
       <p>"This is one of three ways that the week could have ended."</p>

@@ -73,3 +73,22 @@ test "the divider uncovers the floor plan" {
   tab.type(css(".maps input"), "25")
   expect (tab.bounding_box(css(".uncovered")).width - 0.75 * whole).abs() < 1.0
 }
+
+test "the glossary accounts for every lost thing" {
+  tab = answer("A move", "Old Stripes")
+  expect tab.texts(css(".glossary tbody tr")) == [
+    "(undiscovered) The coat button It stayed under the rug. A coat let in the wind all winter.",
+    "The Brass Tooth The key to the new house Robin found it on Monday.",
+    "The Rattling Purse The packet of sweet peas Frankie found it on Tuesday.",
+    "The Flat King The coin The robot still has it. The household bore the loss.",
+    "The Ringed Proclamation The ad for a single room It went out with the trash. Robin never "
+      + "knew that Frankie had looked at a room for one.",
+    "(undiscovered) The jigsaw piece It stayed under the kitchen table. A picture of a lighthouse "
+      + "remains at 999 pieces.",
+    "(undiscovered) The photo-booth strip It stayed under the fridge. Frankie went on looking for "
+      + "the picture of their first date until the van came.",
+    "(undiscovered) The paint sample card It stayed behind the houseplant. Frankie had picked a "
+      + "yellow for the new kitchen, but never said so. It stayed beige.",
+    "(undiscovered) The picture hook Frankie found it on Saturday.",
+  ]
+}
