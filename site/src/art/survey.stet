@@ -1,16 +1,18 @@
 // What the robot has put on its chart so far. It all comes from the journal, so the chart knows no
 // more than the robot does.
 import browser
+import ../rules/finds { Find }
 import ../rules/geography { Day, Place }
 import ../rules/giants { Giant }
 import ../rules/journal { Journal }
-import ./ink { Ink, oval }
+import ./ink { Ink, circle }
 import ./landmarks
 import ./layout
+import ./trinkets
 
 const pencil = "#85735a"
 
-pub data Landmark { key place: Place, is_charted: Bool, regulars: List<Giant> }
+pub data Landmark { key place: Place, is_charted: Bool, regulars: List<Giant>, left: List<Find> }
 
 // `calls` are the places that the robot has called at today, in order.
 pub data Survey { marks: List<Landmark>, calls: List<Place> }
@@ -20,6 +22,7 @@ pub fn Survey.new(log: Journal, day: Day) -> Survey {
     place,
     is_charted: log.has_charted(place),
     regulars: log.regulars_at(place),
+    left: log.left_at(place),
   })
 
   landfalls = log.on(day).filter(entry => entry.note is :landfall(_))
@@ -34,7 +37,16 @@ pub fn Survey.draw(self, quill: Ink) {
       if not mark.is_charted { quill.pen.stroke_style = pencil }
       landmarks.draw(Ink { ..quill, is_sketch: not mark.is_charted }, mark.place)
     })
+
+    for i, find in mark.left {
+      quill.at(site.x + 44.0 - 24.0 * F64(i), site.y + 12.0, () => draw_token(quill, find))
+    }
   }
+}
+
+fn draw_token(quill: Ink, find: Find) {
+  quill.shape("#fffaea", circle(0, 0, 17))
+  quill.at(0, 0, () => trinkets.draw(quill, find), scale: 0.46)
 }
 
 fn draw_wake(quill: Ink, calls: [Place]) {

@@ -64,6 +64,19 @@ pub fn Journal.sighting_of(self, find: Find) -> Sighting? {
   none
 }
 
+// The finds that the robot left at a place, and has had no news of since.
+pub fn Journal.left_at(self, place: Place) -> List<Find> {
+  var left = List<Find>()
+  for entry in @entries {
+    if entry.note is :did(_, find) | :halt(_, find, _, _) { left.retain(other => other != find) }
+    if entry.robot_at != place { continue }
+    if entry.note is :spotted(sighting) { left.push(sighting.find) }
+    if entry.note is :did(:push, find) { left.push(find) }
+  }
+
+  left
+}
+
 // Where the day's tremors come from.
 pub fn Journal.epicenter(self, day: Day) -> Place? {
   @entries.first_where(entry => entry.day == day and entry.note is :sign(_))?.source.place

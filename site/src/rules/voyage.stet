@@ -31,6 +31,7 @@ pub fn Voyage.new(home: Household) -> Voyage {
   scene = home.situation.story().scene(:monday, 0)
   var voyage = Voyage { home, floor: Floor(home.losses), scene }
   voyage.wake()
+  voyage.study_paths()
   voyage
 }
 

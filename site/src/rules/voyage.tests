@@ -1,5 +1,6 @@
-import ./fixtures { idle_to_the_end, idle_until, play_all, tidy_voyage }
+import ./fixtures { idle_to_the_end, idle_until, play_all, random_week, tidy_voyage }
 import ./floor { Discovery, Spot }
+import ./household { HouseNumber }
 
 fn spot_of(week: Voyage, find: Find) -> Spot? {
   week.floor.items.first_where(item => item.thread.find == find)?.spot
@@ -79,4 +80,15 @@ test "someone who's only there for the day's scene leaves tracks, but no worn pa
   expect week.journal.regulars_at(:sofa).is_empty()
   expect week.journal.regulars_at(:plant) == [Giant.slippers]
   expect week.journal.regulars_at(:rug).is_empty()
+}
+
+test "the journal knows where the robot left things" (number: HouseNumber, seed: u8) {
+  week = random_week(number, seed)
+  for item in week.floor.items {
+    find = item.thread.find
+    was_spotted = week.journal.sighting_of(find) is not none
+    for place in Place.all {
+      expect week.journal.left_at(place).has(find) == (was_spotted and item.spot.is_at(place))
+    }
+  }
 }

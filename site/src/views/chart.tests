@@ -46,6 +46,14 @@ test "a room has a mark for each thing that fell there, until it's found" {
   expect color(tab, "#traffic", 418, 102).a == 0
 }
 
+test "a find that's left behind is marked on the chart" {
+  tab = open_number_2()
+  sail(tab, "Lone Tree")
+  expect color(tab, "#survey", 160, 140).a == 255
+  tab.click("Keep: the Brass Tooth")
+  expect color(tab, "#survey", 160, 140).a == 0
+}
+
 test "orders that are given under way are ignored" {
   tab = open_number_2(has_motion: true)
   tab.click("Sail to the Four Pillars")

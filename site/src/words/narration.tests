@@ -64,6 +64,7 @@ test "a day's journal" {
     "I woke fully charged, and resolved to chart the world.",
     "Tremors from the Four Pillars. A scrape, a stamp, and something bursting.",
     "Something small has fallen in the Long Strait, and skittered into hiding.",
+    "Both giants have worn paths here.",
     "I discovered the Sleeping Fleet. {lore.first_sight(:shoes)}",
     "No giant has worn a path here.",
     "A find! I name it the Empty Crown. {week.floor.items[0].thread.look}",
