@@ -63,14 +63,12 @@
 [aria-current="true"] .ribbon { background: var(--ink); color: var(--paper); font-weight: 700 }
 
 .tags { display: flex; gap: 0.2em }
-.fare, .prints { display: flex; align-items: center; border-radius: 1em }
-.tags :global(svg) { width: 1em; height: 1em }
-.fare { font-weight: 700 }
-.fare :global(svg) { fill: var(--gold) }
-.prints { padding: 0.15em 0.35em; color: white }
+.fare { display: flex; align-items: center; padding-inline: 0.2em 0.4em; border-radius: 1em; background: #faf3dfcc; font-weight: 700 }
+.fare :global(svg) { width: 1em; height: 1em; fill: var(--gold) }
 
 @container (width < 600px) {
-  .destination { padding-top: 6.4cqw; font-size: 2.35cqw; line-height: 1 }
-  .ribbon { width: 15cqw; padding-inline: 0; white-space: normal }
+  .destination { padding-top: 6.8cqw; font-size: 2.3cqw; line-height: 1 }
+  .ribbon { width: 14.5cqw; padding-inline: 0; text-align: center; white-space: normal }
+  #to-fridge .ribbon { width: 16cqw }
   #to-doormat .ribbon { width: 11cqw }
 }

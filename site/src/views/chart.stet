@@ -7,6 +7,7 @@ import ../play
 import ../rules/geography { fare }
 import ../words/prose { capitalized, listed }
 import ./canvas { Canvas }
+import ./guide { Footprints }
 
 pub view Chart() {
   live known = Survey(play.week.journal, play.week.day)
@@ -55,10 +56,8 @@ view Destination(mark: Landmark) {
         </span>
       }
       for giant in mark.regulars {
-        <span class="prints" style.background-color={giant.color}>
-          <Icon name={icons.footprints}/>
-          <span class="sr-only">"{giant.grand} walks here"</span>
-        </span>
+        <Footprints giant={giant}/>
+        <span class="sr-only">"{giant.grand} walks here"</span>
       }
     </span>
   </button>

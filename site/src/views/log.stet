@@ -4,6 +4,7 @@ import ../play
 import ../rules/geography { Day }
 import ../rules/journal { Entry }
 import ../words/narration { narrate }
+import ./guide { Preface }
 
 // `children` come after the latest entry, and scroll with it.
 pub view Logbook(children: view()) {
@@ -14,6 +15,7 @@ pub view Logbook(children: view()) {
     aria-label="Journal"
     follow={play.week.journal.entries.size}
   >
+    <Preface/>
     <div role="log">
       for day in Day.all if not play.week.day.is_before(day) {
         <h2>"The {day.ordinal} Day"</h2>

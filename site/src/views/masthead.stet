@@ -2,14 +2,21 @@
 import icons { Icon }
 import ../play
 import ../rules/geography { Day, full_charge }
+import ./guide { Footprints, Guide }
 import ./new_home { NewHome }
 
 pub view Masthead() {
   var is_moving = false
+  var wants_guide = false
 
   <header>
     <h1><i>"Voyages of the "</i>"Floor Sweeper"</h1>
     if play.week.phase != :over {
+      <ul class="giants" aria-label="The giants">
+        for giant in play.week.home.cast.both() {
+          <li><Footprints giant={giant}/>{giant.grand}</li>
+        }
+      </ul>
       <ol aria-label="The week">
         for day in Day.all {
           <li aria-current={day == play.week.day} class.past={day.is_before(play.week.day)}>
@@ -22,7 +29,15 @@ pub view Masthead() {
         for cell in 0..full_charge { <span class.full={cell < play.week.charge}></span> }
       </div>
     }
-    <div class="row">
+    <div class="tools">
+      <button
+        class="small"
+        aria-label="How to play"
+        title="How to play"
+        on.click={@wants_guide = true}
+      >
+        <Icon name={icons.book_open}/><span class="wide-only">"How to play"</span>
+      </button>
       <button
         class="small"
         aria-label="No. {play.house}: change household"
@@ -32,5 +47,6 @@ pub view Masthead() {
       </button>
     </div>
   </header>
+  if @wants_guide { <Guide on.close={@wants_guide = false}/> }
   if @is_moving { <NewHome on.close={@is_moving = false}/> }
 }

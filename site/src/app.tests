@@ -1,0 +1,39 @@
+import test_tabs { css, open_tab }
+import ./steps { open_number_2, sail }
+
+with test_tabs
+
+test "a first visit says what to do, and has a guide" {
+  tab = open_tab("/")
+  expect tab.has_text(css("aside"), "You are a robot vacuum.")
+  tab.click("How to play")
+  expect tab.has_text(css("dialog"), "You have 6 bars of charge a day.")
+  tab.click("Set sail")
+  expect tab.count(css("dialog")) == 0
+}
+
+test "the legend names both giants" {
+  expect open_number_2().texts(css(".giants li")) == ["Old Stripes", "Squeak the Red"]
+}
+
+test "the page fits a phone, and no label on its chart covers another" {
+  tab = open_number_2(moves: [:dock, :sleep, :dock, :sleep])
+  tab.resize(360, 740)
+  sail(tab, "Lone Tree")
+  tab.click("Keep: the Brass Tooth")
+  expect not tab.overflows_horizontally(css("html"))
+  labels = tab.bounding_boxes(css(".ribbon"))
+  expect labels.size == 13
+  for i, label in labels { expect not labels[..i].any(other => other.overlaps(label)) }
+}
+
+test "the keyboard keeps its place on arrival" {
+  tab = open_number_2()
+  tab.press_in("Sail to the Lone Tree", "enter")
+  expect tab.is_focused("Sail to the Lone Tree") and tab.is_visible("Keep: the Brass Tooth")
+}
+
+test "nothing breaks under random clicks" {
+  set_time_limit(120s)
+  open_number_2().run_random_steps(60)
+}

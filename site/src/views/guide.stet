@@ -1,0 +1,60 @@
+// What a new player needs to know.
+import icons { Icon }
+import widgets/dialog
+import ../rules/floor { bin_size, hold_size }
+import ../rules/geography { full_charge }
+import ../rules/giants { Giant }
+import ../rules/voyage { trash_day }
+
+// The mark of a place where this giant walks every day.
+pub view Footprints(giant: Giant) {
+  <span class="prints" style.background-color={giant.color}><Icon name={icons.footprints}/></span>
+}
+
+pub view Preface() {
+  <aside>
+    <p>
+      <b>"You are a robot vacuum. "</b>
+      "Something is happening to the two giants overhead, and you have a week to work out what."
+    </p>
+    <p>
+      "Sail to the "
+      <span class="mark tremor"></span>
+      " tremors to spy on them, or search a room marked "
+      <span class="mark">"?"</span>
+      " for what they've lost. Who finds it will change their story."
+    </p>
+  </aside>
+}
+
+pub view Guide(on.close) {
+  <dialog.Dialog aria-label="How to play" on.close={on.close()}>
+    <h2 tabindex="-1" autofocus>"How to play"</h2>
+    <ul>
+      <li>
+        <b>"Sail. "</b>
+        "You have {full_charge} bars of charge a day. A place in the same room costs 1, and one in "
+        "another room costs 2. Ending the day takes you home for nothing."
+      </li>
+      <li>
+        <b>"Read the chart. "</b>
+        <span class="mark tremor"></span> " Rings show where today's drama is. "
+        <span class="mark">"?"</span> " means that something is hidden in that room. "
+        <span class="mark urgent">"!"</span> " means that it's lying in someone's way, so hurry."
+      </li>
+      <li>
+        <b>"Push a find into view, "</b>
+        "and the first giant to pass that place picks it up at dusk. Footprints show who passes "
+        "every day. A find's smell hints at who ought to see it, if anyone."
+      </li>
+      <li><b>"Keep it "</b> "to carry it somewhere better. The hold takes {hold_size}."</li>
+      <li>
+        <b>"Swallow it, "</b>
+        "and it stays in the bin until that's emptied into the trash on {trash_day.title}. But "
+        "{bin_size} things will jam the bin, and then it's tipped out in front of the giants."
+      </li>
+      <li><b>"After Sunday, "</b> "say what you think was going on, and read what really was."</li>
+    </ul>
+    <footer><button class="primary" on.click={on.close()}>"Set sail"</button></footer>
+  </dialog.Dialog>
+}
