@@ -12,8 +12,8 @@ pub Row is fields.Fields
 
 pub view Glossary() {
   live columns = [
-    data_table.column("grand", "The robot's name", sortable: false),
-    data_table.column("plain", "What it was", sortable: false),
+    data_table.column("grand", "The robot's name", sortable: false, width: 250),
+    data_table.column("plain", "What it was", sortable: false, width: 210),
     data_table.column("fate", "What became of it", sortable: false),
   ]
   live lost = data_table.table(rows(), row => row.id, @columns)
