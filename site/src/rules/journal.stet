@@ -12,7 +12,7 @@ pub data Sighting { key find: Find, look: Text, nature: Nature, smells_of: Giant
 pub type Note =
   | woke
   | sign(Text)
-  | fall(find: Find, is_in_view: Bool)
+  | fall(find: Find, is_in_view: Bool, is_first: Bool)
   | landfall(is_first: Bool)
   | paths(List<Giant>)
   | spotted(Sighting)
@@ -88,7 +88,7 @@ pub data Rumor { room: Room, is_in_view: Bool }
 // The falls that neither the robot nor a giant has yet got to the bottom of.
 pub fn Journal.rumors(self) -> List<Rumor> {
   @entries.filter_map(entry => {
-    :fall(find, is_in_view) = entry.note else return none
+    :fall(find, is_in_view, _) = entry.note else return none
     if @sighting_of(find) is not none or @has_felt_discovery(find) { return none }
     Rumor { room: entry.source.place.room, is_in_view }
   })

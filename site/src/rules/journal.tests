@@ -13,8 +13,8 @@ test "what the robot can't sense is left out" {
 
 test "a rumor lasts until the robot or a giant finds the thing" {
   var log = Journal()
-  log.offer(entry(:dock, Source { sense: :tremor, place: :rug }, :fall(:coin, false)))
-  log.offer(entry(:dock, Source { sense: :tremor, place: :bath }, :fall(:mug_shard, true)))
+  log.offer(entry(:dock, Source { sense: :tremor, place: :rug }, :fall(:coin, false, true)))
+  log.offer(entry(:dock, Source { sense: :tremor, place: :bath }, :fall(:mug_shard, true, false)))
   expect log.rumors().size == 2
 
   coin = Sighting { find: :coin, look: "", nature: :trifle, smells_of: :boots }

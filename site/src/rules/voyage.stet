@@ -115,8 +115,8 @@ fn Voyage.wake(edit self) {
   @floor.drop_losses(@day)
   @notice(:touch, :dock, :woke)
   @take_in_scene()
-  for item in @floor.items.filter(item => item.thread.lost_on == @day) {
-    @notice(:tremor, item.falls_at, :fall(item.thread.find, item.spot is :in_view(_)))
+  for i, item in @floor.items.filter(item => item.thread.lost_on == @day) {
+    @notice(:tremor, item.falls_at, :fall(item.thread.find, item.spot is :in_view(_), i == 0))
   }
 }
 

@@ -284,7 +284,7 @@ const bleak = Ending {
     first year alone. Each of them still thinks that the other was fine.
     """,
   heroic: """
-    A siren has been installed, and $A carries it up and down all night. $B stands just outside
-    the door, with one foot lifted, and does not go in. I have been forbidden to sail.
+    A siren has been installed, and $A carries it up and down all night. $B stands a little way
+    off, with one foot lifted, and comes no nearer. I have been forbidden to sail.
     """,
 }

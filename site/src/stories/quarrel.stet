@@ -197,7 +197,7 @@ const apology = Thread {
   },
   if_other_sees: Telling {
     plain: "$B read all three pages, looking for the word “but”. It wasn't there.",
-    heroic: "It stood for three pages' time. Then it went and stood near the other tread.",
+    heroic: "It stood until the boards grew warm. Then it went and stood near the other tread.",
   },
   if_unseen: "$A had found exactly the right words, and $B never read them.",
 }
@@ -260,7 +260,7 @@ const bright = Ending {
     Against all expectation, $X paid back every penny.
     """,
   heroic: """
-    The mountains have been laid flat, and the wheeled stranger is banished. Under
+    The mountains have been laid flat, and the stranger on wheels is banished. Under
     {Place.dining_table.grand}, four feet are so tangled that I cannot get through. I have ended a
     war. I ask for no reward but crumbs.
     """,

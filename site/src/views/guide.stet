@@ -22,7 +22,7 @@ pub view Preface() {
       <span class="mark tremor"></span>
       " tremors to spy on them, or search a room marked "
       <span class="mark">"?"</span>
-      " for what they've lost. Who finds it will change their story."
+      " for what they've lost. Your finds will change their story."
     </p>
   </aside>
 }

@@ -30,7 +30,7 @@ view Line(entry: Entry) {
   <p
     class="entry"
     class.landfall={entry.note is :landfall(_) | :quiet_dusk}
-    class.alarm={entry.note is :fall(_, true)}
+    class.alarm={entry.note is :fall(_, true, _)}
     class.news={entry.note is :halt(_, _, _, _) | :emptied(_, _)}
   >
     <span class="sense" title="By {entry.source.sense.name}">

@@ -12,7 +12,7 @@ pub fn narrate(entry: Entry, cast: Cast) -> Text {
   match entry.note {
     :woke => lore.waking_words(entry.day)
     :sign(text) => bearing(entry) + with_giants(text, cast)
-    :fall(_, is_in_view) => fall(place.room.grand, is_in_view)
+    :fall(_, is_in_view, is_first) => fall(place.room.grand, is_in_view, is_first)
     :landfall(true) => "I discovered {place.grand}. {lore.first_sight(place)}"
     :landfall(false) => "I came again to {place.grand}."
     :paths(regulars) => paths(regulars)
@@ -61,12 +61,13 @@ fn bearing(entry: Entry) -> Text {
   }
 }
 
-fn fall(room: Str, is_in_view: Bool) -> Text {
+fn fall(room: Str, is_in_view: Bool, is_first: Bool) -> Text {
+  thing = if is_first { "Something small" } else { "Something else" }
   if is_in_view {
-    return "Something has fallen in {room}, on open floor. A giant may meet it by dusk!"
+    return "{thing} has fallen in {room}, on open floor. A giant may meet it by dusk!"
   }
 
-  "Something small has fallen in {room}, and skittered into hiding."
+  "{thing} has fallen in {room}, and skittered into hiding."
 }
 
 fn boast(deed: Deed, find: Str, place: Place) -> Text {

@@ -1,8 +1,9 @@
 import ../rules/finds { Find }
 import ../rules/fixtures { play_all, random_week, tidy_voyage }
 import ../rules/geography { Day, Room }
-import ../rules/household { HouseNumber }
+import ../rules/household { HouseNumber, Household }
 import ../rules/senses { can_sense }
+import ../rules/voyage { Voyage }
 import ../stories/catalog { Situation }
 import ../stories/trifles
 
@@ -76,5 +77,14 @@ test "a day's journal" {
     "Sounds from the Four Pillars. Two thunders at once, and neither will wait for the other.",
     "At dusk, the tread of Softpad stopped short at the Home Light, where I last saw the Empty "
       + "Crown. Both knees struck the floor. When the tread went on, it was much lighter.",
+  ]
+}
+
+test "two falls in one room don't read as the same line twice" {
+  week = Voyage(Household(2))
+  falls = week.journal.entries.filter(entry => entry.note is :fall(_, _, _))
+  expect falls.map(entry => narrate(entry, week.home.cast)) == [
+    "Something small has fallen in the Sea of Repose, and skittered into hiding.",
+    "Something else has fallen in the Sea of Repose, and skittered into hiding.",
   ]
 }
