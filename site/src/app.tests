@@ -37,3 +37,12 @@ test "nothing breaks under random clicks" {
   set_time_limit(120s)
   open_number_2().run_random_steps(60)
 }
+
+test "a small journal opens at its preface, and then follows the latest entry" {
+  tab = open_number_2()
+  tab.resize(360, 740)
+  tab.reload()
+  expect tab.bounding_box(css("aside")).y >= tab.bounding_box(css(".pages")).y
+  sail(tab, "Lone Tree")
+  expect tab.bounding_box(css(".tracks")).overlaps(tab.bounding_box(css(".pages")))
+}

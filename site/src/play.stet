@@ -13,6 +13,7 @@ var first_house = random_house()
 live saved = storage.slot("voyage", Record { house: @first_house })
 
 pub live house = @saved.value.house
+pub live has_begun = not @saved.value.moves.is_empty()
 pub live week = @saved.value.replay()
 pub live guess = if @week.phase == :over { @saved.value.guess } else { none }
 

@@ -11,7 +11,7 @@ import ./reckoning { Reckoning }
 pub view Expedition() {
   live is_over = play.week.phase == :over
 
-  <div class="expedition" class.over={@is_over}>
+  <div class="expedition" class.over={@is_over} on.mount={Window.scroll_into_view("masthead")}>
     <div class="map">
       if @is_over { <Reckoning/> } else { <Chart/> }
     </div>

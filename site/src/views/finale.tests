@@ -62,7 +62,10 @@ test "the retelling shows what each find did, and the ending that they add up to
 
 test "the week can be lived again from the start" {
   tab = answer("A move", "Old Stripes")
+  tab.resize(360, 740)
+  expect not tab.overflows_horizontally(css("html"))
   tab.click("Live this week again")
+  expect tab.bounding_box(css(".chart")).y > 0.0
   expect charge(tab) == "Charge: 6 of 6" and tab.texts(css(".pages h2")) == ["The First Day"]
   expect tab.is_visible("No. 2: change household")
 }

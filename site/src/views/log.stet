@@ -13,7 +13,7 @@ pub view Logbook(children: view()) {
     tabindex="0"
     role="group"
     aria-label="Journal"
-    follow={play.week.journal.entries.size}
+    follow={if play.has_begun { play.week.journal.entries.size } else { none }}
   >
     <Preface/>
     <div role="log">

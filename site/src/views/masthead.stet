@@ -9,7 +9,7 @@ pub view Masthead() {
   var is_moving = false
   var wants_guide = false
 
-  <header>
+  <header id="masthead">
     <h1><i>"Voyages of the "</i>"Floor Sweeper"</h1>
     if play.week.phase != :over {
       <ul class="giants" aria-label="The giants">
