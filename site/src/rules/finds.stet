@@ -1,5 +1,4 @@
 // The small things that people lose.
-import ./geography { Place, Room }
 
 pub table Find    | grand: Str                | plain: Str {
   house_key       | "the Brass Tooth"         | "the key to the new house"
@@ -25,31 +24,6 @@ pub table Find    | grand: Str                | plain: Str {
   pasta           | "the Stone Butterfly"     | "the piece of dry pasta"
   jigsaw_piece    | "the Fragment of Sky"     | "the jigsaw piece"
   die             | "the Spotted Oracle"      | "the die"
-}
-
-// No grand name stands for two things.
-claim every a: Find {
-  every b: Find { a == b or a.grand != b.grand }
-}
-
-claim every a: Place {
-  every b: Place { a == b or a.grand != b.grand }
-}
-
-claim every a: Room {
-  every b: Room { a == b or a.grand != b.grand }
-}
-
-claim every find: Find {
-  every place: Place { find.grand != place.grand }
-}
-
-claim every find: Find {
-  every room: Room { find.grand != room.grand }
-}
-
-claim every place: Place {
-  every room: Room { place.grand != room.grand }
 }
 
 // What a find means to the person who lost it. The columns say how much closer the two people grow

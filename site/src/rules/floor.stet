@@ -100,6 +100,12 @@ pub fn Floor.allows(self, deed: Deed, spot: Spot, robot_at: Place) -> Bool {
 // Returns false, and changes nothing, if the deed isn't allowed.
 pub fn Floor.handle(edit self, deed: Deed, find: Find, robot_at: Place) -> Bool {
   claim result or identical(self, old self)
+  claim if result {
+    any item in @items {
+      item.thread.find == find and item.spot == deed.destination(robot_at)
+    }
+  }
+
   claim @items.size == old @items.size
   claim every i, was in old @items {
     @items[i].spot == was.spot

@@ -1,13 +1,13 @@
 // The home, as the robot names it and as people do. Each grand name is written here and nowhere
 // else, so one thing can't come to have two.
 
-pub table Room | grand: Str            | plain: Str {
-  hall         | "the Long Strait"     | "the hall"
-  living_room  | "the Sea of Repose"   | "the living room"
-  kitchen      | "the Gulf of Crumbs"  | "the kitchen"
-  bedroom      | "the Snoring Sound"   | "the bedroom"
-  bathroom     | "the Bay of Mists"    | "the bathroom"
-  spare_room   | "the Forgotten Reach" | "the spare room"
+pub table Room | grand: Str {
+  hall         | "the Long Strait"
+  living_room  | "the Sea of Repose"
+  kitchen      | "the Gulf of Crumbs"
+  bedroom      | "the Snoring Sound"
+  bathroom     | "the Bay of Mists"
+  spare_room   | "the Forgotten Reach"
 }
 
 // `nook` says where a small thing would be out of sight, as in "behind the fridge".

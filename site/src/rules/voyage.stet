@@ -38,6 +38,7 @@ pub fn Voyage.new(home: Household) -> Voyage {
 // Returns false, and changes nothing, if the move isn't allowed.
 pub fn Voyage.play(edit self, move: Move) -> Bool {
   claim result or identical(self, old self)
+  claim if move == :dock { result == (old @phase == :daylight) }
   claim @floor.items.size == old @floor.items.size
 
   // What's swallowed stays in the bin, whatever the move, until the whole bin is emptied.
@@ -70,6 +71,11 @@ pub fn Voyage.play(edit self, move: Move) -> Bool {
         if @home.passes(role, place, @scene) { @floor.items[i].spot is :found(_) }
       }
     }
+  }
+
+  // Nothing comes back from the trash, and nobody finds the same thing twice.
+  claim every i, was in old @floor.items {
+    if was.spot is :thrown_out | :found(_) { @floor.items[i].spot == was.spot }
   }
 
   match move {
