@@ -14,6 +14,7 @@
   --rust: #96391f;
   --gold: #f6cf55;
   --secondary: #e2d0a2;
+  --muted-foreground: #5c4933;
   --popover: var(--paper);
   --card: var(--paper);
   --lift: 0 6px 24px #0007;

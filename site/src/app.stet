@@ -1,4 +1,5 @@
 import widgets/dialog
+import widgets/tooltips
 import ./play
 import ./views/expedition { Expedition }
 import ./views/finale { Finale }
@@ -9,5 +10,6 @@ view Page() {
     <Masthead/>
     if play.guess is some(guess) { <Finale guess={guess}/> } else { <Expedition/> }
     <dialog.ConfirmDialog/>
+    <tooltips.Tooltips/>
   </main>
 }

@@ -1,4 +1,4 @@
-import test_tabs { BrowserTab, css }
+import test_tabs { BrowserTab, css, role, wait }
 import ../steps { end_day, entries, next_morning, open_number_2, sail }
 
 with test_tabs
@@ -76,4 +76,11 @@ test "a double click doesn't also swallow the find that moves into the first one
   tab.click("Keep: the Staring Shield")
   tab.double_click("Swallow: the Staring Shield")
   expect tab.texts(css(".hold h3")) == ["The Brass Tooth"]
+}
+
+test "pointing at something in the bin names it" {
+  tab = open_number_2(moves: [:sail(:plant), :handle(:swallow, :house_key)])
+  tab.hover(css(".bin [role=img]"))
+  wait(1s)
+  expect tab.texts(role(:tooltip)) == ["the Brass Tooth"]
 }

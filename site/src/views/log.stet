@@ -33,7 +33,7 @@ view Line(entry: Entry) {
     class.alarm={entry.note is :fall(_, true, _)}
     class.news={entry.note is :halt(_, _, _, _) | :emptied(_, _)}
   >
-    <span class="sense" title="By {entry.source.sense.name}">
+    <span class="sense" data-tip="By {entry.source.sense.name}">
       match entry.source.sense {
         :sight => <Icon name={icons.eye}/>
         :touch => <Icon name={icons.circle_dot}/>

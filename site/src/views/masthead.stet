@@ -30,12 +30,7 @@ pub view Masthead() {
       </div>
     }
     <div class="tools">
-      <button
-        class="small"
-        aria-label="How to play"
-        title="How to play"
-        on.click={@wants_guide = true}
-      >
+      <button class="small" aria-label="How to play" on.click={@wants_guide = true}>
         <Icon name={icons.book_open}/><span class="wide-only">"How to play"</span>
       </button>
       <button
