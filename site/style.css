@@ -36,6 +36,10 @@ main {
 
 .sheet { border-radius: var(--radius); color: var(--ink); background: var(--paper); box-shadow: var(--lift) }
 
+@media (height < 760px) and (width >= 900px) {
+  html { font-size: 87.5% }
+}
+
 @media (width < 600px) {
   main { padding-inline: 0.4rem }
 }

@@ -46,3 +46,10 @@ test "a small journal opens at its preface, and then follows the latest entry" {
   sail(tab, "Lone Tree")
   expect tab.bounding_box(css(".tracks")).overlaps(tab.bounding_box(css(".pages")))
 }
+
+test "the whole game is in sight on a small laptop" {
+  tab = open_number_2()
+  tab.resize(1366, 650)
+  book = tab.bounding_box(css(".book"))
+  expect book.y + book.height <= 650.0
+}

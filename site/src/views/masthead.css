@@ -22,6 +22,7 @@ button:hover { background: #f5ebd022 }
   header { column-gap: 0.5rem }
   h1 { font-size: 1.35rem }
   li { padding-inline: 0.3rem }
+  .wide-only { display: none }
 }
 
 @media (width < 600px) {
