@@ -48,6 +48,15 @@ test "moving house in the middle of a passage starts afresh" {
   expect charge(tab) == "Charge: 6 of 6"
 }
 
+test "the suggested household has a different story, and moving in goes there" {
+  tab = open_number_2()
+  tab.click("No. 2: change household")
+  number = tab.value(number_field).to_int() else panic("no number was suggested")
+  expect Household(number).situation != :move
+  tab.click("Move in")
+  expect tab.is_visible("No. {number}: change household")
+}
+
 test "a save can't cheat" {
   tab = open_number_2(moves: [:handle(:keep, :house_key), :sail(:boxes), :sleep])
   expect charge(tab) == "Charge: 6 of 6" and tab.count(css(".find")) == 0

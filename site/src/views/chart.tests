@@ -1,5 +1,5 @@
 import test_tabs { BrowserTab, TestColor, css, wait }
-import ../steps { charge, end_day, entries, open_number_2, sail }
+import ../steps { charge, end_day, entries, next_morning, open_number_2, sail }
 
 with test_tabs
 
@@ -52,6 +52,19 @@ test "a find that's left behind is marked on the chart" {
   expect color(tab, "#survey", 160, 140).a == 255
   tab.click("Keep: the Brass Tooth")
   expect color(tab, "#survey", 160, 140).a == 0
+}
+
+test "rings surround the day's scene" {
+  tab = open_number_2()
+  expect color(tab, "#traffic", 320.7, 100).a > 0 and color(tab, "#traffic", 336.7, 540).a == 0
+  next_morning(tab)
+  expect color(tab, "#traffic", 320.7, 100).a == 0 and color(tab, "#traffic", 336.7, 540).a > 0
+}
+
+test "a mark is red for a thing that fell in view, and yellow for one that's hidden" {
+  tab = open_number_2(moves: [:dock, :sleep, :sail(:bed), :sail(:laundry), :dock, :sleep])
+  expect color(tab, "#traffic", 85, 466).g == 0x37
+  expect color(tab, "#traffic", 397, 102).g == 0xcf
 }
 
 test "orders that are given under way are ignored" {

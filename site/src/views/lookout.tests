@@ -3,11 +3,11 @@ import ../steps { next_morning, open_number_2, sail }
 
 with test_tabs
 
-// Old Stripes' heel is green, and the floor behind it is brown.
-fn shows_green_heel(tab: BrowserTab) -> Bool {
+// Whether Old Stripes' green sock is this far across the picture, just above the floor.
+fn shows_sock(tab: BrowserTab, x: F64) -> Bool {
   scale = tab.bounding_box(css("#vista")).width / vista.width
-  color = tab.color_at(css("#vista"), 578.0 * scale, 214.0 * scale)
-  color.g > color.r
+  color = tab.color_at(css("#vista"), x * scale, 217.0 * scale)
+  color.g > color.r + 40
 }
 
 test "a giant's feet are drawn only where and when the giant is there" {
@@ -15,10 +15,10 @@ test "a giant's feet are drawn only where and when the giant is there" {
   expect tab.name_of(css("figure")) == "The Home Light, from the floor"
   sail(tab, "Velvet Cavern")
   expect tab.name_of(css("figure")) == "The Velvet Cavern, with Old Stripes"
-  expect shows_green_heel(tab)
+  expect shows_sock(tab, 578)
   next_morning(tab)
   sail(tab, "Velvet Cavern")
-  expect not shows_green_heel(tab)
+  expect not shows_sock(tab, 578)
 }
 
 test "a find leaves the picture when it's taken" {
@@ -27,4 +27,13 @@ test "a find leaves the picture when it's taken" {
   expect tab.name_of(css("figure")) == "The Lone Tree, with the Brass Tooth"
   tab.click("Keep: the Brass Tooth")
   expect tab.name_of(css("figure")) == "The Lone Tree, from the floor"
+}
+
+test "the giants stand back to back when they bicker, and toe to toe when they don't" {
+  tab = open_number_2(moves: [:dock, :sleep, :dock, :sleep, :dock, :sleep, :dock, :sleep])
+  sail(tab, "Endless Night")
+  expect shows_sock(tab, 606) and not shows_sock(tab, 514)
+  for _ in 0..2 { next_morning(tab) }
+  sail(tab, "Black Cliff")
+  expect shows_sock(tab, 514) and not shows_sock(tab, 606)
 }
