@@ -13,11 +13,16 @@
   --paper: #f5ebd0;
   --rust: #96391f;
   --gold: #f6cf55;
+  --lift: 0 6px 24px #0007;
+}
+
+/* The page is always ink on paper, even in dark mode, so these need no dark versions. */
+main.light {
   --secondary: #e2d0a2;
   --muted-foreground: #5c4933;
+  --primary-text: #822d15;
   --popover: var(--paper);
   --card: var(--paper);
-  --lift: 0 6px 24px #0007;
 }
 
 body { min-height: 100dvh; background: radial-gradient(at 35% 25%, #24404a, #101c25 80%) }
