@@ -3,6 +3,7 @@ import json { Json }
 import ./finds { Find }
 import ./geography { Day, Place }
 import ./household { Household, Loss }
+import ./laws
 import ./story { Role, Scene, Thread }
 
 pub const hold_size = 2
@@ -75,7 +76,11 @@ pub fn Floor.warmth_after(self, days: Int) -> Int {
 pub fn Floor.drop_losses(edit self, day: Day) {
   claim @items.size == old @items.size
   claim every i, was in old @items {
-    @items[i].spot == was.spot or (was.spot == :not_yet_lost and @items[i].spot.is_at(was.falls_at))
+    if was.spot == :not_yet_lost and was.thread.lost_on == day {
+      @items[i].spot == laws.landing(was)
+    } else {
+      @items[i].spot == was.spot
+    }
   }
 
   for edit item in @items {

@@ -37,7 +37,11 @@ pub table Day | title: Str  | ordinal: Str {
   sunday      | "Sunday"    | "Last"
 }
 
-pub fn Day.next(self) -> Day? { Day.all.get(Int(self) + 1) }
+pub fn Day.next(self) -> Day? {
+  claim if result is some(next) { Int(next) == Int(self) + 1 } else { self == :sunday }
+
+  Day.all.get(Int(self) + 1)
+}
 
 pub fn Day.is_before(self, other: Day) -> Bool { Int(self) < Int(other) }
 

@@ -6,6 +6,7 @@ import ./geography { Charge, Day, Place, fare, full_charge }
 import ./giants { Giant }
 import ./household { Household }
 import ./journal { Entry, Journal, Note, Sighting }
+import ./laws
 import ./senses { Sense, Source }
 import ./story { Role, Scene }
 
@@ -39,15 +40,28 @@ pub fn Voyage.new(home: Household) -> Voyage {
 pub fn Voyage.play(edit self, move: Move) -> Bool {
   claim result or identical(self, old self)
   claim if move == :dock { result == (old @phase == :daylight) }
-  claim @floor.items.size == old @floor.items.size
+
+  // The people and their things stay the same. Only where a thing lies can change.
+  claim identical(@home, old @home) and @floor.items.size == old @floor.items.size
+  claim every i, was in old @floor.items {
+    identical(@floor.items[i], Item { ..was, spot: @floor.items[i].spot })
+  }
+
+  // Nothing moves without a cause: its fall, the robot's own deed, or a dusk.
+  claim every i, was in old @floor.items {
+    @floor.items[i].spot == was.spot or laws.explains(old self, move, was, @floor.items[i].spot)
+  }
 
   // What's swallowed stays in the bin, whatever the move, until the whole bin is emptied.
   claim every i, was in old @floor.items {
     if was.spot == :in_bin {
-      if result and move == :dock and (old self).emptying_due() is not none {
-        @floor.items[i].spot != :in_bin
+      spot = @floor.items[i].spot
+      if result and move == :dock and laws.is_jammed(old self) {
+        spot is :found(discovery) and discovery.place == :dock
+      } else if result and move == :dock and @day == :friday {
+        spot == :thrown_out
       } else {
-        @floor.items[i].spot == :in_bin
+        spot == :in_bin
       }
     }
   }
@@ -70,6 +84,13 @@ pub fn Voyage.play(edit self, move: Move) -> Bool {
       every role: Role {
         if @home.passes(role, place, @scene) { @floor.items[i].spot is :found(_) }
       }
+    }
+  }
+
+  // Each thing falls on its own morning.
+  claim every i, was in old @floor.items {
+    if @day != old @day and was.spot == :not_yet_lost and was.thread.lost_on == @day {
+      @floor.items[i].spot == laws.landing(was)
     }
   }
 
