@@ -104,6 +104,7 @@ pub fn Floor.allows(self, deed: Deed, spot: Spot, robot_at: Place) -> Bool {
 
 // Returns false, and changes nothing, if the deed isn't allowed.
 pub fn Floor.handle(edit self, deed: Deed, find: Find, robot_at: Place) -> Bool {
+  claim result == laws.can_do(old self, deed, find, robot_at)
   claim result or identical(self, old self)
   claim if result {
     any item in @items {

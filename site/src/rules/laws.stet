@@ -1,6 +1,8 @@
-// How a lost thing may move, for the claims on Voyage.play. These are written out from the game's
-// rules, and don't call the code that they judge, so that one slip can't change both.
-import ./floor { Deed, Item, Spot }
+// Which moves are allowed and how a lost thing may move, for the claims on Voyage.play. These are
+// written out from the game's rules, apart from the code that they judge, so that one slip can't
+// change both.
+import ./finds { Find }
+import ./floor { Deed, Floor, Item, Spot }
 import ./geography { Place }
 import ./voyage { Move, Voyage }
 
@@ -46,4 +48,54 @@ pub spec fn explains(before: Voyage, move: Move, was: Item, now: Spot) -> Bool {
       and (was.spot == :in_view(discovery.place)
         or (was.spot == :in_bin and discovery.place == :dock and is_jammed(before)))
   }
+}
+
+pub spec fn is_allowed(week: Voyage, move: Move) -> Bool {
+  match move {
+    :sail(place) => week.phase == :daylight
+      and place != week.robot_at
+      and not (place == :boxes and week.day is :monday | :tuesday)
+      and cost(week.robot_at, place) <= week.charge
+    :handle(deed, find) => week.phase == :daylight and can_do(week.floor, deed, find, week.robot_at)
+    :dock => week.phase == :daylight
+    :sleep => week.phase == :dusk
+  }
+}
+
+spec fn cost(from: Place, to: Place) -> Int {
+  if from.room == to.room { 1 } else { 2 }
+}
+
+pub spec fn can_do(floor: Floor, deed: Deed, find: Find, robot_at: Place) -> Bool {
+  index = floor.items.find_where(item => item.thread.find == find) else return false
+  spot = floor.items[index].spot
+  is_in_reach(spot, robot_at) and match deed {
+    :swallow => floor.items.count(item => item.spot == :in_bin) < 3
+    :keep => spot != :in_hold and floor.items.count(item => item.spot == :in_hold) < 2
+    :push => spot != :in_view(robot_at)
+  }
+}
+
+// What an allowed move does to the time, the robot and the thing that it handles.
+pub spec fn takes_effect(before: Voyage, move: Move, after: Voyage) -> Bool {
+  was = (before.day, before.phase, before.robot_at, before.charge)
+  now = (after.day, after.phase, after.robot_at, after.charge)
+  match move {
+    :sail(place) => (after.day, after.phase, after.robot_at) == (before.day, before.phase, place)
+      and after.charge == before.charge - cost(before.robot_at, place)
+    :handle(deed, find) => now == was and is_done(after, deed, find)
+    :dock => now == (before.day, :dusk, :dock, before.charge)
+    :sleep if before.day == :sunday => now == (:sunday, :over, before.robot_at, before.charge)
+    :sleep => Int(after.day) == Int(before.day) + 1 and now == (after.day, :daylight, :dock, 6)
+  }
+}
+
+pub spec fn is_done(week: Voyage, deed: Deed, find: Find) -> Bool {
+  spot: Spot = match deed {
+    :swallow => :in_bin
+    :keep => :in_hold
+    :push => :in_view(week.robot_at)
+  }
+
+  any item in week.floor.items { item.thread.find == find and item.spot == spot }
 }

@@ -27,6 +27,7 @@ pub type Voyage {
   pub readonly robot_at: Place = :dock,
   pub readonly charge: Charge = full_charge,
 }
+  claim @phase == :daylight or @robot_at == :dock
 
 pub fn Voyage.new(home: Household) -> Voyage {
   scene = home.situation.story().scene(:monday, 0)
@@ -38,8 +39,8 @@ pub fn Voyage.new(home: Household) -> Voyage {
 
 // Returns false, and changes nothing, if the move isn't allowed.
 pub fn Voyage.play(edit self, move: Move) -> Bool {
-  claim result or identical(self, old self)
-  claim if move == :dock { result == (old @phase == :daylight) }
+  claim result == laws.is_allowed(old self, move)
+  claim if result { laws.takes_effect(old self, move, self) } else { identical(self, old self) }
 
   // The people and their things stay the same. Only where a thing lies can change.
   claim identical(@home, old @home) and @floor.items.size == old @floor.items.size
@@ -148,6 +149,8 @@ fn Voyage.wake(edit self) {
 }
 
 fn Voyage.sail(edit self, place: Place) {
+  proved require @can_sail_to(place)
+
   is_first = not @journal.has_charted(place)
   @charge -= fare(@robot_at, place)
   @robot_at = place
@@ -201,6 +204,8 @@ fn Voyage.halt_over(self, item: Item) -> Entry? {
 }
 
 fn Voyage.sleep(edit self) {
+  proved require @phase == :dusk
+
   tomorrow = @day.next() else {
     @phase = :over
     return
