@@ -84,11 +84,17 @@ pub fn Household.person(self, role: Role) -> read Person {
 
 // Whether someone comes by a place every day.
 pub fn Household.frequents(self, role: Role, place: Place) -> Bool {
+  spec haunts = if role == :lead { @lead.haunts } else { @partner.haunts }
+  claim result == (place is :dock | :doormat | :dining_table | :bed or haunts.has(place))
+
   common_ground.has(place) or @person(role).haunts.has(place)
 }
 
 // Whether someone comes by a place on the day of this scene.
 pub fn Household.passes(self, role: Role, place: Place, scene: Scene) -> Bool {
+  spec is_in_scene = if scene.company is :alone(only) { only == role } else { true }
+  claim result == (@frequents(role, place) or (place == scene.place and is_in_scene))
+
   @frequents(role, place) or (scene.place == place and scene.company.has(role))
 }
 
@@ -98,6 +104,8 @@ pub fn Household.finder(self, place: Place, day: Day, scene: Scene) -> Role? {
   claim if result is none {
     every role: Role { not @passes(role, place, scene) }
   }
+
+  claim if @passes(@first_home[Int(day)], place, scene) { result == @first_home[Int(day)] }
 
   first = @first_home[Int(day)]
   if @passes(first, place, scene) { return first }

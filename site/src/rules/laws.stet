@@ -99,3 +99,20 @@ pub spec fn is_done(week: Voyage, deed: Deed, find: Find) -> Bool {
 
   any item in week.floor.items { item.thread.find == find and item.spot == spot }
 }
+
+// Whether a thing is hidden, in view, held, swallowed or thrown out makes no difference to how
+// close the two people are. That's all that the scenes and the ending depend on.
+pub proof fn only_discoveries_count(one: Floor, other: Floor, days: Int) {
+  require one.items.size == other.items.size
+  require every i, item in one.items {
+    identical(item.thread, other.items[i].thread)
+      and (item.spot == other.items[i].spot
+        or not (is_found_within(item.spot, days) or is_found_within(other.items[i].spot, days)))
+  }
+
+  claim one.warmth_after(days) == other.warmth_after(days)
+}
+
+spec fn is_found_within(spot: Spot, days: Int) -> Bool {
+  spot is :found(discovery) and Int(discovery.day) < days
+}

@@ -28,6 +28,12 @@ pub type Voyage {
   pub readonly charge: Charge = full_charge,
 }
   claim @phase == :daylight or @robot_at == :dock
+  // The scene that's being played is the one that the retelling will give for today.
+  claim identical(@scene, @scene_on(@day))
+  // Looking about and taking notes changes nothing but the journal.
+  claim every method except [play, wake, sail, end_day, sleep] {
+    identical(self, Voyage { ..old self, journal: @journal })
+  }
 
 pub fn Voyage.new(home: Household) -> Voyage {
   scene = home.situation.story().scene(:monday, 0)
@@ -98,6 +104,13 @@ pub fn Voyage.play(edit self, move: Move) -> Bool {
   // Nothing comes back from the trash, and nobody finds the same thing twice.
   claim every i, was in old @floor.items {
     if was.spot is :thrown_out | :found(_) { @floor.items[i].spot == was.spot }
+  }
+
+  // How close the two people were on each morning so far is settled, and so is that day's scene.
+  claim every days in 0..=Int(old @day) {
+    @floor.warmth_after(days) == (old @floor).warmth_after(days)
+  } by {
+    laws.only_discoveries_count(old @floor, @floor, days)
   }
 
   match move {
@@ -211,8 +224,8 @@ fn Voyage.sleep(edit self) {
     return
   }
 
-  @day = tomorrow
   @scene = @scene_on(tomorrow)
+  @day = tomorrow
   @phase = :daylight
   @charge = full_charge
   @wake()
