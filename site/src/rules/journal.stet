@@ -36,9 +36,8 @@ pub fn Journal.offer(edit self, entry: Entry) {
 }
 
 // This is for something that goes on all day, and is only worth writing down once.
-pub fn Journal.offer_once(edit self, entry: Entry) {
-  is_repeat = @on(entry.day).any(other => other.source == entry.source and other.note == entry.note)
-  if not is_repeat { @offer(entry) }
+pub fn Journal.has_told(self, entry: Entry) -> Bool {
+  @on(entry.day).any(other => other.source == entry.source and other.note == entry.note)
 }
 
 pub fn Journal.on(self, day: Day) -> List<Entry> { @entries.filter(entry => entry.day == day) }

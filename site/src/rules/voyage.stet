@@ -9,6 +9,7 @@ import ./journal { Entry, Journal, Note, Sighting }
 import ./laws
 import ./senses { Sense, Source }
 import ./story { Role, Scene }
+import ./testimony
 
 pub const trash_day = Day.friday
 
@@ -30,12 +31,16 @@ pub type Voyage {
   claim @phase == :daylight or @robot_at == :dock
   // The scene that's being played is the one that the retelling will give for today.
   claim identical(@scene, @scene_on(@day))
+  // What has been written in the journal is never changed or taken out.
+  claim every method { (old @journal.entries).is_prefix_of(@journal.entries) }
   // Looking about and taking notes changes nothing but the journal.
   claim every method except [play, wake, sail, end_day, sleep] {
     identical(self, Voyage { ..old self, journal: @journal })
   }
 
 pub fn Voyage.new(home: Household) -> Voyage {
+  claim never uses Journal.offer except [Voyage.write]
+
   scene = home.situation.story().scene(:monday, 0)
   var voyage = Voyage { home, floor: Floor(home.losses), scene }
   voyage.wake()
@@ -45,6 +50,7 @@ pub fn Voyage.new(home: Household) -> Voyage {
 
 // Returns false, and changes nothing, if the move isn't allowed.
 pub fn Voyage.play(edit self, move: Move) -> Bool {
+  claim never uses Journal.offer except [Voyage.write]
   claim result == laws.is_allowed(old self, move)
   claim if result { laws.takes_effect(old self, move, self) } else { identical(self, old self) }
 
@@ -153,6 +159,8 @@ pub fn Voyage.scene_on(self, day: Day) -> Scene {
 }
 
 fn Voyage.wake(edit self) {
+  proved require @robot_at == :dock
+
   @floor.drop_losses(@day)
   @notice(:touch, :dock, :woke)
   @take_in_scene()
@@ -181,6 +189,8 @@ fn Voyage.study_paths(edit self) {
 }
 
 fn Voyage.examine(edit self, item: Item) {
+  proved require @floor.items.has(item) and testimony.lies_here(self, item)
+
   thread = item.thread
   smells_of = @home.cast.giant(thread.owner)
   sighting = Sighting { find: thread.find, look: thread.look, nature: thread.nature, smells_of }
@@ -190,10 +200,9 @@ fn Voyage.examine(edit self, item: Item) {
 fn Voyage.end_day(edit self) {
   @robot_at = :dock
   @phase = :dusk
-  swallowed = @floor.finds_in(:in_bin)
   if @emptying_due() is some(emptying) {
+    @notice(:touch, :dock, :emptied(emptying, @floor.finds_in(:in_bin)))
     @floor.empty_bin(emptying)
-    @notice(:touch, :dock, :emptied(emptying, swallowed))
   }
 
   @floor.let_people_look(@home, @day, @scene)
@@ -201,9 +210,18 @@ fn Voyage.end_day(edit self) {
 }
 
 fn Voyage.feel_for_discoveries(edit self) {
+  proved require @phase == :dusk
+
   halts = @floor.items.filter_map(item => @halt_over(item))
   if halts.is_empty() { @notice(:tremor, :dock, :quiet_dusk) }
-  for halt in halts { @journal.offer(halt) }
+  for halt in halts {
+    invariant identical(self, Voyage { ..old self, journal: @journal })
+    invariant every find: Find {
+      testimony.has_met(@journal, find) == testimony.has_met(old @journal, find)
+    }
+
+    @write(halt)
+  }
 }
 
 // What comes through the floor if someone has found this item today.
@@ -232,13 +250,23 @@ fn Voyage.sleep(edit self) {
 }
 
 fn Voyage.take_in_scene(edit self) {
-  for sign in @scene.signs {
-    @journal.offer_once(@entry(@scene.source_of(sign), :sign(sign.text)))
+  for sign in copy @scene.signs {
+    entry = @entry(@scene.source_of(sign), :sign(sign.text))
+    if not @journal.has_told(entry) { @write(entry) }
   }
 }
 
 fn Voyage.notice(edit self, sense: Sense, place: Place, note: Note) {
-  @journal.offer(@entry(Source { sense, place }, note))
+  proved require testimony.is_happening(self, Source { sense, place }, note)
+
+  @write(@entry(Source { sense, place }, note))
+}
+
+// The only way into the journal, so whoever adds a kind of entry has to prove that it's true.
+fn Voyage.write(edit self, entry: Entry) {
+  proved require testimony.is_true(self, entry)
+
+  @journal.offer(entry)
 }
 
 fn Voyage.entry(self, source: Source, note: Note) -> Entry {
