@@ -5,6 +5,7 @@ import ./floor { Deed }
 import ./geography { Day, Place }
 import ./giants { Cast }
 import ./household { HouseNumber, Household, Loss, Person }
+import ./record { Record }
 import ./voyage { Move, Voyage }
 
 // Ann, in boots, is the lead and haunts the rug. Ben, in slippers, haunts the plant. Everything
@@ -34,20 +35,27 @@ pub fn idle_to_the_end(edit week: Voyage) {
 }
 
 // A whole week of sailing about, and doing something at random with most of what's in reach.
-pub fn random_week(number: HouseNumber, seed: Int) -> Voyage {
-  var week = Voyage(Household(number)), rng = random.new(seed)
+pub fn random_moves(number: HouseNumber, seed: Int) -> List<Move> {
+  var week = Voyage(Household(number)), rng = random.new(seed), moves = List<Move>()
   while week.phase != :over {
+    var tries = List<Move>()
     for place in rng.sample(Place.all, 6) {
-      _ = week.play(:sail(place))
-      for item in copy week.floor.items {
+      tries.push(:sail(place))
+      for item in week.floor.items {
         if rng.chance(0.6) {
-          _ = week.play(:handle(Deed.all[rng.below(3)], item.thread.find))
+          tries.push(:handle(Deed.all[rng.below(3)], item.thread.find))
         }
       }
     }
 
-    play_all(edit week, [:dock, :sleep])
+    for move in tries + [:dock, :sleep] {
+      if week.play(move) { moves.push(move) }
+    }
   }
 
-  week
+  moves
+}
+
+pub fn random_week(number: HouseNumber, seed: Int) -> Voyage {
+  Record { house: number, moves: random_moves(number, seed) }.replay()
 }
