@@ -1,13 +1,27 @@
 // The journal, in the robot's own words. This file is given entries and feet, and never the
 // household, so it has no way to let slip a person's name.
+import ../rules/finds { Find }
 import ../rules/floor { Deed, Emptying }
 import ../rules/geography { Place }
 import ../rules/giants { Cast, Giant }
 import ../rules/journal { Entry, Sighting }
+import ../rules/names
 import ./lore
 import ./prose { listed, with_names }
 
 pub fn narrate(entry: Entry, cast: Cast) -> Text {
+  // Whatever a line is about is called by its own grand name.
+  claim match entry.note {
+    :landfall(_) => result.contains(entry.source.place.grand)
+    :fall(_, _, _) => result.contains(entry.source.place.room.grand)
+    :spotted(sighting) => result.contains(sighting.find.grand)
+    :did(_, find) => result.contains(find.grand)
+    :halt(giant, find, was_spotted, _) => result.contains(giant.grand)
+      and result.contains(entry.source.place.grand)
+      and (result.contains(find.grand) or not was_spotted)
+    else => true
+  }
+
   place = entry.source.place
   match entry.note {
     :woke => lore.waking_words(entry.day)
@@ -24,6 +38,24 @@ pub fn narrate(entry: Entry, cast: Cast) -> Text {
       "At dusk, the tread of {giant.grand} stopped short at {place.grand}{cause}. {aftermath}"
     }
     :quiet_dusk => "At dusk the treads went to and fro, and stopped for nothing."
+  }
+}
+
+// An entry holds more than the robot knows, and the next two claims keep that out of its words.
+// Of a fall, it feels the room, but not the place or what fell.
+pub proof fn a_fall_gives_only_the_room(one: Entry, other: Entry, cast: Cast) {
+  require one.note is :fall(_, is_in_view, is_first)
+    and other.note is :fall(find, _, _)
+    and other.note == :fall(find, is_in_view, is_first)
+  require one.source.place.room == other.source.place.room
+  claim narrate(one, cast) == narrate(other, cast)
+}
+
+// If it has never met the find that a giant stops for, it can't say which find that was.
+pub proof fn a_halt_names_no_stranger(entry: Entry, cast: Cast, other: Find) {
+  claim if entry.note is :halt(giant, _, false, aftermath) {
+    narrate(entry, cast)
+      == narrate(Entry { ..entry, note: :halt(giant, other, false, aftermath) }, cast)
   }
 }
 

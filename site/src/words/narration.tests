@@ -1,8 +1,9 @@
-import ../rules/finds { Find }
+import ../rules/finds { Nature }
 import ../rules/fixtures { play_all, random_week, tidy_voyage }
 import ../rules/geography { Day, Room }
 import ../rules/household { HouseNumber, Household }
-import ../rules/senses { can_sense }
+import ../rules/journal { Note }
+import ../rules/senses { Sense, Source, can_sense }
 import ../rules/voyage { Voyage }
 import ../stories/catalog { Situation }
 import ../stories/trifles
@@ -11,6 +12,8 @@ const words_of_people: List<Text> = [
   "sofa", "table", "fridge", "bed", "rug", "bathtub", "box", "boxes", "kitchen", "baby", "crib",
   "van", "taxi", "money", "ring", "key", "ticket", "letter", "face", "smile",
 ]
+
+const cast = Cast { lead: :socks, partner: :boots }
 
 fn grand_names() -> List<Text> {
   Find.all.map(find => Text(find.grand))
@@ -48,7 +51,11 @@ test "all that a story gives the robot to say is in its own voice" {
   }
 
   for line in lines {
-    expect_robot_voice(with_giants(line, Cast { lead: :socks, partner: :boots }))
+    expect_robot_voice(with_giants(line, cast))
+
+    // A story can't know which finds the robot has met, or which giants live here.
+    expect not Find.all.any(find => line.contains(find.grand))
+    expect not Giant.all.any(giant => line.contains(giant.grand))
   }
 }
 
@@ -87,4 +94,89 @@ test "two falls in one room don't read as the same line twice" {
     "Something small has fallen in the Sea of Repose, and skittered into hiding.",
     "Something else has fallen in the Sea of Repose, and skittered into hiding.",
   ]
+}
+
+// The grand names in a line, each time that one is used, in order.
+fn names_in(line: Str) -> List<Text> {
+  names = grand_names()
+  var used = List<Text>()
+  for at in 0..line.size {
+    used.append(names.filter(name => line.bytes[at..].starts_with(name)))
+  }
+
+  used
+}
+
+fn line_for(robot_at: Place, sense: Sense, place: Place, note: Note) -> Text {
+  narrate(Entry { day: :monday, robot_at, source: Source { sense, place }, note }, cast)
+}
+
+test "a line about a find in reach names that find, and at most the place where it's pushed" {
+  (find, place) = (each(Find.all), each(Place.dock, Place.sofa))
+  sighting = Sighting { find, look: "", nature: :trifle, smells_of: :boots }
+  for note in [
+    Note.spotted(sighting),
+    :did(:swallow, find),
+    :did(:keep, find),
+    :emptied(:into_trash, [find]),
+    :emptied(:onto_floor, [find]),
+  ] {
+    expect names_in(line_for(place, :touch, place, note)) == [find.grand]
+  }
+
+  expect names_in(line_for(place, :touch, place, :did(:push, find))) == [find.grand, place.grand]
+}
+
+test "a line about a place names only what the robot can tell of it" {
+  place = each(Place.all)
+  expect names_in(line_for(place, :sight, place, :landfall(each(true, false)))) == [place.grand]
+  fall_line = line_for(:dock, :tremor, place, :fall(:coin, each(true, false), true))
+  expect names_in(fall_line) == [place.room.grand]
+  expect names_in(line_for(:dock, :tremor, place, :halt(:boots, :coin, false, "")))
+    == ["Thunderheel", place.grand]
+  expect names_in(line_for(:dock, :tremor, place, :halt(:boots, :coin, true, "")))
+    == ["Thunderheel", place.grand, "the Flat King"]
+}
+
+test "each kind of news is worded as what it is" {
+  expect line_for(:dock, :tremor, :bath, :halt(:boots, :coin, false, "It hopped."))
+    == "At dusk, the tread of Thunderheel stopped short at the White Leviathan, I know not why. "
+      + "It hopped."
+  expect line_for(:dock, :tremor, :bath, :fall(:coin, true, true))
+    == "Something small has fallen in the Bay of Mists, on open floor. A giant may meet it by dusk!"
+  expect line_for(:rug, :touch, :rug, :did(:swallow, :coin))
+    == "I gave battle to the Flat King, and devoured it whole."
+  expect line_for(:dock, :touch, :dock, :emptied(:onto_floor, [:coin, :die, :scan]))
+    == "I choked, and cried for help. I was opened, and out tumbled the Flat King, the Spotted "
+      + "Oracle and the Portrait of Fog."
+  expect line_for(:dock, :touch, :dock, :emptied(:into_trash, [:coin]))
+    == "The Purging came, and took the Flat King out of the world forever."
+  expect line_for(:dock, :touch, :dock, :emptied(:into_trash, []))
+    == "The Purging came. I had nothing to give up but dust."
+  expect line_for(:rug, :sight, :rug, :paths([:socks])) == "Old Stripes alone has worn a path here."
+  expect line_for(:rug, :sight, :rug, :sign("$A kneels by $B."))
+    == "Old Stripes kneels by Thunderheel."
+}
+
+// This reads the words alone, as a player would.
+test "a find is named once, before it's spoken of" (number: HouseNumber, seed: u8) {
+  week = random_week(number, seed)
+  var last_seen_at = Map<Find, Place>()
+  for entry in week.journal.entries {
+    line = narrate(entry, week.home.cast)
+    for find in Find.all.filter(find => line.contains(find.grand)) {
+      expect last_seen_at.has(find) != line.contains("I name it {find.grand}")
+      if last_seen_at.get(find) is some(place) and line.contains("where I last saw") {
+        expect line.contains("at {place.grand}, where I last saw {find.grand}")
+      }
+
+      last_seen_at[find] = entry.robot_at
+    }
+  }
+}
+
+test "a scent names the find's owner, unless it's a trifle or sharp" {
+  nature = each(Nature.all)
+  named = names_in(scent_of(Sighting { find: :coin, look: "", nature, smells_of: :slippers }))
+  expect named.join("") == if nature is :trifle | :sharp { "" } else { "Softpad" }
 }
