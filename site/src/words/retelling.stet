@@ -80,6 +80,10 @@ fn event(week: Voyage, entry: Entry) -> Passage? {
 }
 
 fn reaction(week: Voyage, find: Find, heroic: Str) -> Passage? {
+  claim if result is not none {
+    any item in week.floor.items { item.thread.find == find and item.spot is :found(_) }
+  }
+
   item = try week.floor.items.first_where(lost => lost.thread.find == find)
   :found(discovery) = item.spot else return none
   name = week.home.person(discovery.finder).name

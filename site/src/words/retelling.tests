@@ -1,5 +1,7 @@
-import ../rules/fixtures { idle_to_the_end, play_all, random_week, tidy_voyage }
+import ../rules/fixtures { idle_to_the_end, idle_until, play_all, random_week, tidy_voyage }
+import ../rules/floor { Spot }
 import ../rules/household { HouseNumber }
+import ../rules/story { Role }
 
 test "a day is retold with its scene, the robot's deeds and what came of them" {
   var week = tidy_voyage(:quarrel)
@@ -36,6 +38,117 @@ test "any week is retold as it was played, with no blanks" (number: HouseNumber,
   expect not texts.any(text => text.has('$'))
 }
 
+// The story's rules, written out again for the next two tests.
+fn model_warmth(item: Item, finder: Role) -> Int {
+  is_owner = finder == item.thread.owner
+  match item.thread.nature {
+    :missed if is_owner => 2
+    :ungiven if not is_owner => 2
+    :secret => if is_owner { 1 } else { -2 }
+    :sharp => -1
+    else => 0
+  }
+}
+
+fn model_warmth_before(week: Voyage, day: Int) -> Int {
+  var warmth = 0
+  for item in week.floor.items {
+    if item.spot is :found(discovery) and Int(discovery.day) < day {
+      warmth += model_warmth(item, discovery.finder)
+    }
+  }
+
+  warmth
+}
+
+fn filled_in(home: Household, text: Str) -> Text {
+  named = text.replace("$A", home.lead.name).replace("$B", home.partner.name)
+  named.replace("$X", home.detail).replace("\n", " ")
+}
+
+test "people react to each thing that they found, and to no other" (number: HouseNumber, seed: u8) {
+  week = random_week(number, seed)
+  home = week.home
+  for day in Day.all {
+    var expected = List<(Text, Int)>()
+    for item in week.floor.items {
+      :found(discovery) = item.spot else continue
+      if discovery.day != day { continue }
+      (thread, finder) = (item.thread, discovery.finder)
+      name = if finder == :lead { home.lead.name } else { home.partner.name }
+      telling = if finder == thread.owner { thread.if_owner_sees } else { thread.if_other_sees }
+      line = "{name} came across {thread.find.plain}, by {discovery.place.plain}. {telling.plain}"
+      expected.push((filled_in(home, line), model_warmth(item, finder)))
+      expect fate(home, item) == "{name} found it on {day.title}."
+    }
+
+    told = passages(week, day).filter(it => it.warmth != 0 or it.plain.contains(" came across "))
+    expect told.map(passage => (passage.plain, passage.warmth)) == expected
+  }
+
+  for item in week.floor.items.filter(item => item.spot is not :found(_)) {
+    expect fate(home, item).ends_with(filled_in(home, item.thread.if_unseen))
+  }
+}
+
+test "the scenes and the ending follow from what was found" {
+  var outcomes = Set<Text>()
+
+  // A random player seldom does much good, so each number's bits also pick days to be helpful on.
+  helpful = List.filled_by(128, i => helpful_week(i + 1, day => ((i >> Int(day)) & 1) == 1))
+  for week in helpful + List.filled_by(30, i => random_week(i + 1, i)) {
+    tale = week.home.situation.story()
+    for day in Day.all {
+      played = match tale.week[Int(day)] {
+        :fixed(only) => only
+        :fork(_, warm, cold) => {
+          is_warm = model_warmth_before(week, Int(day)) >= if day == :thursday { 2 } else { 4 }
+          outcomes.add("{day.name} {is_warm}")
+          if is_warm { warm } else { cold }
+        }
+      }
+
+      expect passages(week, day)[0].plain.starts_with(filled_in(week.home, played.plain))
+    }
+
+    warmth = model_warmth_before(week, 7)
+    end = if warmth >= 6 { tale.bright } else if warmth > 0 { tale.middling } else { tale.bleak }
+    outcomes.add(end.title)
+    expect (ending(week).title, ending(week).plain) == (end.title, filled_in(week.home, end.plain))
+  }
+
+  // Both forks went both ways, and each story had each of its endings.
+  expect outcomes.size == 4 + 9
+}
+
+test "the retelling says where an unseen thing ended up" {
+  week = tidy_voyage(:quarrel)
+  (spot, start) = each(
+    (Spot.in_bin, "It's still in the robot's bin."),
+    (Spot.in_hold, "The robot still has it."),
+    (Spot.thrown_out, "It went out with the trash."),
+  )
+  expect fate(week.home, Item { ..week.floor.items[1], spot }) == "{start} Nobody trod on it."
+}
+
+test "the retelling says what was in the bin, and whether anyone looked" {
+  var week = tidy_voyage(:quarrel)
+  idle_until(edit week, :wednesday)
+  play_all(edit week, [
+    :sail(:shoes), :handle(:swallow, :wedding_ring), :handle(:swallow, :apology),
+  ])
+  play_all(edit week, [:handle(:swallow, :mug_shard), :dock, :sleep])
+  play_all(edit week, [:sail(:shoes), :handle(:swallow, :pebble)])
+  idle_to_the_end(edit week)
+  expect passages(week, :wednesday)[3..5].map(passage => passage.plain) == [
+    "The robot vacuumed up the shard of a mug.",
+    "The robot beeped until someone tipped its bin out. In it were the wedding ring, the shard of "
+      + "a mug and the letter of apology.",
+  ]
+  expect passages(week, :friday)[1].plain
+    == "Someone emptied the robot's bin without looking, and out went the lucky pebble."
+}
+
 test "any household comes to grief if the robot stays in port" (number: HouseNumber) {
   var week = Voyage(Household(number))
   idle_to_the_end(edit week)
@@ -43,17 +156,23 @@ test "any household comes to grief if the robot stays in port" (number: HouseNum
 }
 
 test "any household can be brought to its happiest ending" (number: HouseNumber) {
+  week = helpful_week(number, _ => true)
+  expect week.floor.warmth_after(7) == 9
+  expect ending(week).title == week.home.situation.story().bright.title
+}
+
+// On the days when it's helpful, the robot does the right thing with whatever has just been lost.
+fn helpful_week(number: HouseNumber, is_helpful_on: fn(Day) -> Bool) -> Voyage {
   var week = Voyage(Household(number))
   for day in Day.all {
     for item in week.floor.items.filter(lost => lost.thread.lost_on == day) {
-      if item.thread.nature != :trifle { put_right(edit week, item) }
+      if is_helpful_on(day) and item.thread.nature != :trifle { put_right(edit week, item) }
     }
 
     play_all(edit week, [:dock, :sleep])
   }
 
-  expect week.floor.warmth_after(7) == 9
-  expect ending(week).title == week.home.situation.story().bright.title
+  week
 }
 
 // Does what a find's scent suggests.
