@@ -1,6 +1,6 @@
 import ../rules/fixtures { idle_to_the_end, idle_until, play_all, random_week, tidy_voyage }
 import ../rules/floor { Spot }
-import ../rules/household { HouseNumber }
+import ../rules/household { HouseNumber, last_house }
 import ../rules/story { Role }
 
 test "a day is retold with its scene, the robot's deeds and what came of them" {
@@ -149,16 +149,22 @@ test "the retelling says what was in the bin, and whether anyone looked" {
     == "Someone emptied the robot's bin without looking, and out went the lucky pebble."
 }
 
-test "any household comes to grief if the robot stays in port" (number: HouseNumber) {
-  var week = Voyage(Household(number))
-  idle_to_the_end(edit week)
-  expect ending(week).title == week.home.situation.story().bleak.title
+test "every household comes to grief if the robot stays in port" {
+  set_time_limit(120s)
+  for number in 1..=last_house {
+    var week = Voyage(Household(number))
+    idle_to_the_end(edit week)
+    expect (number, ending(week).title) == (number, week.home.situation.story().bleak.title)
+  }
 }
 
-test "any household can be brought to its happiest ending" (number: HouseNumber) {
-  week = helpful_week(number, _ => true)
-  expect week.floor.warmth_after(7) == 9
-  expect ending(week).title == week.home.situation.story().bright.title
+test "every household can be brought to its happiest ending" {
+  set_time_limit(120s)
+  for number in 1..=last_house {
+    week = helpful_week(number, _ => true)
+    expect (number, week.floor.warmth_after(7)) == (number, 9)
+    expect ending(week).title == week.home.situation.story().bright.title
+  }
 }
 
 // On the days when it's helpful, the robot does the right thing with whatever has just been lost.
