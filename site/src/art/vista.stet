@@ -24,6 +24,12 @@ pub data Vista {
 }
 
 pub fn Vista.new(week: Voyage) -> Vista {
+  // The picture has only what's where the robot stands.
+  claim result.place == week.robot_at
+  claim result.hidden == week.floor.finds_in(:hidden(week.robot_at))
+  claim result.in_view == week.floor.finds_in(:in_view(week.robot_at))
+  claim result.present.is_empty() or (week.phase == :daylight and week.scene.place == week.robot_at)
+
   (place, is_dusk) = (week.robot_at, week.phase != :daylight)
   has_scene = week.scene.place == place and not is_dusk
   Vista {

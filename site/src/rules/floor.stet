@@ -62,6 +62,11 @@ pub fn Floor.new(losses: [Loss]) -> Floor {
 pub fn Floor.count(self, spot: Spot) -> Int { @items.count(item => item.spot == spot) }
 
 pub fn Floor.finds_in(self, spot: Spot) -> List<Find> {
+  claim result.size == @count(spot)
+  claim every find: Find {
+    result.has(find) == any item in @items { item.thread.find == find and item.spot == spot }
+  }
+
   @items.filter(item => item.spot == spot).map(item => item.thread.find)
 }
 

@@ -1,0 +1,63 @@
+// No claim says what a view draws, so these tests read the page back after each move of a week.
+import json
+import test_tabs { BrowserTab, css, open_blank_tab }
+import ../rules/finds { Find }
+import ../rules/fixtures { random_moves }
+import ../rules/record { Record }
+import ../rules/voyage { Voyage }
+import ../steps { entries }
+import ../words/narration { narrate }
+import ../words/prose { capitalized }
+
+with test_tabs
+
+test "the page shows what the robot knows, and no more" {
+  set_time_limit(120s)
+  house = each(1, 2, 17)  // One of each story.
+  moves = random_moves(house, 1)
+  tab = open_blank_tab()
+  tab.store(:local, "voyage", json.encode(Record { house }))
+  tab.set_reduced_motion(true)
+  tab.visit("/")
+  for count in 0..=moves.size {
+    record = Record { house, moves: moves[..count] }
+    tab.store(:local, "voyage", json.encode(record))
+    week = record.replay()
+    expect entries(tab) == week.journal.entries.map(entry => narrate(entry, week.home.cast))
+    expect_no_spoilers(tab, week)
+    if week.phase != :over { expect_finds(tab, week) }
+  }
+}
+
+fn expect_no_spoilers(tab: BrowserTab, week: Voyage) {
+  screen = tab.screen()
+  for secret in [week.home.lead.name, week.home.partner.name, week.home.detail] {
+    expect not screen.contains(secret)
+  }
+
+  shown = screen.lower_ascii()
+  for find in Find.all {
+    expect not shown.contains(find.plain)
+    expect shown.contains(find.grand.lower_ascii()) == (week.journal.sighting_of(find) is not none)
+  }
+}
+
+fn expect_finds(tab: BrowserTab, week: Voyage) {
+  var held = List<Text>(), swallowed = List<Text>(), underfoot = List<Text>()
+  for item in week.floor.items {
+    name = item.thread.find.grand
+    match item.spot {
+      :in_hold => held.push(capitalized(name))
+      :in_bin => swallowed.push(name)
+      :hidden(place) if place == week.robot_at => underfoot.push("{capitalized(name)} hidden")
+      :in_view(place) if place == week.robot_at =>
+        underfoot.push("{capitalized(name)} in plain view")
+      else => {}
+    }
+  }
+
+  expect tab.texts(css(".hold h3")) == held
+  expect tab.texts(css(".underfoot h3")) == underfoot
+  expect tab.count(css(".bin [role=img]")) == swallowed.size
+  for name in swallowed { expect tab.count(css(".bin [aria-label='{name}']")) == 1 }
+}
