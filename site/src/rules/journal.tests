@@ -25,3 +25,11 @@ test "a rumor lasts until the robot or a giant finds the thing" {
   log.offer(entry(:dock, Source { sense: :tremor, place: :bath }, halt))
   expect log.rumors().is_empty()
 }
+
+test "a sign that was told yesterday is news again today" {
+  var log = Journal()
+  thump = entry(:dock, Source { sense: :tremor, place: :rug }, :sign("a thump"))
+  log.offer(thump)
+  expect log.has_told(Entry { ..thump, robot_at: :sofa })
+  expect not log.has_told(Entry { ..thump, day: :tuesday })
+}

@@ -7,6 +7,7 @@ import ../rules/senses { Sense, Source, can_sense }
 import ../rules/voyage { Voyage }
 import ../stories/catalog { Situation }
 import ../stories/trifles
+import ./retelling
 
 const words_of_people: List<Text> = [
   "sofa", "table", "fridge", "bed", "rug", "bathtub", "box", "boxes", "kitchen", "baby", "crib",
@@ -62,6 +63,26 @@ test "all that a story gives the robot to say is in its own voice" {
 test "so is the journal of any week" (number: HouseNumber, seed: u8) {
   week = random_week(number, seed)
   for entry in week.journal.entries { expect_robot_voice(narrate(entry, week.home.cast)) }
+}
+
+test "so is its side of the retelling, which quotes the journal" (number: HouseNumber, seed: u8) {
+  week = random_week(number, seed)
+  expect_robot_voice(retelling.opening(week.home).heroic)
+  expect_robot_voice(retelling.ending(week).heroic)
+  for day in Day.all {
+    var signs = List<Text>(), events = List<Text>()
+    for entry in week.journal.entries.filter(entry => entry.day == day) {
+      line = narrate(entry, week.home.cast)
+      match entry.note {
+        :sign(_) => signs.push(line)
+        :did(_, _) | :emptied(_, _) | :halt(_, _, _, _) => events.push(line)
+        else => {}
+      }
+    }
+
+    expect retelling.passages(week, day).map(passage => passage.heroic)
+      == [signs.join(" ")] + events
+  }
 }
 
 test "a day's journal" {
@@ -179,4 +200,10 @@ test "a scent names the find's owner, unless it's a trifle or sharp" {
   nature = each(Nature.all)
   named = names_in(scent_of(Sighting { find: :coin, look: "", nature, smells_of: :slippers }))
   expect named.join("") == if nature is :trifle | :sharp { "" } else { "Softpad" }
+}
+
+test tracks {
+  []               => "No giant comes this way today."
+  [:socks]         => "Only Old Stripes comes this way today."
+  [:boots, :socks] => "Both giants come this way today, and either may be first."
 }
