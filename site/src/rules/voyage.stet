@@ -171,6 +171,7 @@ fn Voyage.wake(edit self) {
 
 fn Voyage.sail(edit self, place: Place) {
   proved require @can_sail_to(place)
+  claim laws.takes_effect(old self, :sail(place), self)
 
   is_first = not @journal.has_charted(place)
   @charge -= fare(@robot_at, place)
@@ -198,6 +199,9 @@ fn Voyage.examine(edit self, item: Item) {
 }
 
 fn Voyage.end_day(edit self) {
+  proved require @phase == :daylight
+  claim laws.takes_effect(old self, :dock, self)
+
   @robot_at = :dock
   @phase = :dusk
   if @emptying_due() is some(emptying) {
@@ -206,6 +210,9 @@ fn Voyage.end_day(edit self) {
   }
 
   @floor.let_people_look(@home, @day, @scene)
+
+  // What's found today doesn't change today's scene.
+  proof laws.only_discoveries_count(old @floor, @floor, Int(@day))
   @feel_for_discoveries()
 }
 
@@ -236,6 +243,7 @@ fn Voyage.halt_over(self, item: Item) -> Entry? {
 
 fn Voyage.sleep(edit self) {
   proved require @phase == :dusk
+  claim laws.takes_effect(old self, :sleep, self)
 
   tomorrow = @day.next() else {
     @phase = :over
