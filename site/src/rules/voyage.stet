@@ -40,6 +40,17 @@ pub type Voyage {
 
 pub fn Voyage.new(home: Household) -> Voyage {
   claim never uses Journal.offer except [Voyage.write]
+  claim identical(result.home, home)
+  claim (result.day, result.phase, result.robot_at, result.charge) == (:monday, :daylight, :dock, 6)
+
+  // The floor has the household's own things, and only Monday's have fallen.
+  claim result.floor.items.size == home.losses.size
+  claim every i, item in result.floor.items {
+    identical(item.thread, home.losses[i].thread)
+      and item.falls_at == home.losses[i].place
+      and item.spot
+        == if item.thread.lost_on == :monday { laws.landing(item) } else { :not_yet_lost }
+  }
 
   scene = home.situation.story().scene(:monday, 0)
   var voyage = Voyage { home, floor: Floor(home.losses), scene }
