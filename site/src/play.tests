@@ -1,5 +1,5 @@
 import test_tabs { css, open_blank_tab, open_tab, wait }
-import ./steps { charge, entries, open_number_2, sail }
+import ./steps { charge, entries, next_morning, open_number_2, sail }
 
 with test_tabs
 
@@ -23,6 +23,18 @@ test "an order is dropped if another tab moves first" {
   wait(3s)
   expect charge(first) == "Charge: 4 of 6"
   expect entries(first) == entries(second)
+}
+
+test "agreeing to end Monday doesn't end the Tuesday that another tab has reached" {
+  first = open_number_2()
+  first.click("End the day")
+  expect first.is_visible("Stay in port")
+  second = open_tab("/")
+  second.set_reduced_motion(true)
+  next_morning(second)
+  if first.is_visible("Stay in port") { first.click("Stay in port") }
+  expect second.texts(css("li[aria-current=true]")) == ["Tue"]
+  expect second.texts(css(".book [role=status]")) == ["Choose a place on the chart."]
 }
 
 test "moving house needs a real number, and can be called off" {
