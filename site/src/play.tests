@@ -1,3 +1,4 @@
+import json
 import test_tabs { css, open_blank_tab, open_tab, wait }
 import ./steps { charge, entries, next_morning, open_number_2, sail }
 
@@ -35,6 +36,37 @@ test "agreeing to end Monday doesn't end the Tuesday that another tab has reache
   if first.is_visible("Stay in port") { first.click("Stay in port") }
   expect second.texts(css("li[aria-current=true]")) == ["Tue"]
   expect second.texts(css(".book [role=status]")) == ["Choose a place on the chart."]
+}
+
+// All that a player can leave half done to a week.
+type Errand = passage | question | guess
+
+fn idle_days(count: Int) -> List<Move> {
+  List.filled_by(2 * count, i => if i % 2 == 0 { Move.dock } else { Move.sleep })
+}
+
+test "nothing that's begun in one week is finished in the week that another tab has saved" {
+  errand = each(Errand.all)
+  newer = each(
+    Record { house: 2, moves: [:sail(:shoes)] },
+    Record { house: 2, moves: idle_days(3) },
+    Record { house: 1 },
+    Record { house: 1, moves: idle_days(7) },
+  )
+  tab = open_number_2(moves: idle_days(if errand == :guess { 7 } else { 0 }), has_motion: true)
+  match errand {
+    :passage => sail(tab, "Four Pillars")
+    :question => tab.click("End the day")
+    :guess => for answer in ["A move", "Old Stripes"] { tab.click(answer) }
+  }
+
+  tab.store(:local, "voyage", json.encode(newer))
+  for last_step in ["Stay in port", "Look up"] {
+    if tab.is_visible(last_step) and not tab.is_disabled(last_step) { tab.click(last_step) }
+  }
+
+  wait(3s)
+  expect tab.stored(:local, "voyage") == json.encode(newer)
 }
 
 test "moving house needs a real number, and can be called off" {
