@@ -12,6 +12,7 @@ const chart_units_per_ms = 0.8
 var first_house = random_house()
 live saved = storage.slot("voyage", Record { house: @first_house })
 
+pub live so_far = @saved.value
 pub live house = @saved.value.house
 pub live has_begun = not @saved.value.moves.is_empty()
 pub live week = @saved.value.replay()
@@ -50,7 +51,9 @@ pub action order(move: Move) {
 }
 
 pub fn propose(answer: Theory) {
-  @saved.change(it => if it.replay().phase == :over and it.guess is none { it.guess = answer })
+  before = @saved.value
+  if @week.phase != :over or before.guess is not none { return }
+  @saved.change(it => if it == before { it.guess = answer })
 }
 
 pub fn start_over(number: HouseNumber) {

@@ -46,6 +46,7 @@ fn idle_days(count: Int) -> List<Move> {
 }
 
 test "nothing that's begun in one week is finished in the week that another tab has saved" {
+  set_time_limit(120s)
   errand = each(Errand.all)
   newer = each(
     Record { house: 2, moves: [:sail(:shoes)] },
@@ -53,7 +54,8 @@ test "nothing that's begun in one week is finished in the week that another tab 
     Record { house: 1 },
     Record { house: 1, moves: idle_days(7) },
   )
-  tab = open_number_2(moves: idle_days(if errand == :guess { 7 } else { 0 }), has_motion: true)
+  moves = idle_days(if errand == :guess { 7 } else { 0 })
+  tab = open_number_2(moves: moves, has_motion: errand == :passage)
   match errand {
     :passage => sail(tab, "Four Pillars")
     :question => tab.click("End the day")

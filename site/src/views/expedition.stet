@@ -13,7 +13,7 @@ pub view Expedition() {
 
   <div class="expedition" class.over={@is_over} on.mount={Window.scroll_into_view("masthead")}>
     <div class="map">
-      if @is_over { <Reckoning/> } else { <Chart/> }
+      if @is_over { <Reckoning key={play.house}/> } else { <Chart/> }
     </div>
     <section class="book sheet" aria-label="The robot's report">
       if not @is_over { <Lookout/> }
@@ -70,4 +70,11 @@ action end_day() {
   }
 
   play.order(:dock)
+}
+
+// The question is about one morning, so it goes if another tab moves the week on.
+task withdraw_question {
+  restart on play.so_far
+
+  end_day.stop()
 }
