@@ -15,6 +15,13 @@ test "a reload keeps the week" {
   expect entries(tab) == written and tab.count(css(".bin canvas")) == 1
 }
 
+test "a reload keeps the household, even before the first move" {
+  tab = open_tab("/")
+  house_button = tab.texts(css(".tools button"))
+  tab.reload()
+  expect tab.texts(css(".tools button")) == house_button
+}
+
 test "an order is dropped if another tab moves first" {
   first = open_number_2(has_motion: true)
   second = open_tab("/")
