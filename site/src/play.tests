@@ -1,5 +1,5 @@
 import json
-import test_tabs { css, open_blank_tab, open_tab, wait }
+import test_tabs { BrowserTab, css, open_blank_tab, open_tab, wait }
 import ./steps { charge, entries, next_morning, open_number_2, sail }
 
 with test_tabs
@@ -20,6 +20,29 @@ test "a reload keeps the household, even before the first move" {
   house_button = tab.texts(css(".tools button"))
   tab.reload()
   expect tab.texts(css(".tools button")) == house_button
+}
+
+test "at each stage of a first visit, a tab that's opened afresh shows the same" {
+  set_time_limit(120s)
+  tab = open_blank_tab()
+  tab.set_reduced_motion(true)
+  tab.visit("/")
+  expect_same_afresh(tab)
+  for step in ["Sail to the Lone Tree", "End the day", "Wake on Tuesday"] {
+    tab.click(step)
+    expect_same_afresh(tab)
+  }
+
+  tab.click(css(".tools button:last-child"))
+  tab.click("Move in")
+  expect_same_afresh(tab)
+}
+
+fn expect_same_afresh(tab: BrowserTab) {
+  shown = tab.texts(css("main"))
+  other = open_tab("/")
+  expect other.texts(css("main")) == shown
+  other.close()
 }
 
 test "an order is dropped if another tab moves first" {
