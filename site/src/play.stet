@@ -26,6 +26,12 @@ pub var seconds = 0.0
 
 pub live pose = @under_way else Pose { at: layout.berth(@week.robot_at) }
 
+// The first household is drawn at random, so it has to be saved before any move is. A save that
+// can't be read may be a newer version's, and only a move replaces that.
+task save_first_house {
+  if @saved.found is none and not @saved.is_unreadable { @saved.set(@saved.value) }
+}
+
 task keep_time {
   while not prefers_stillness() { @seconds = await Window.next_frame() / 1000.0 }
 }

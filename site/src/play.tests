@@ -138,9 +138,10 @@ test "a save can't cheat" {
   expect charge(tab) == "Charge: 6 of 6" and tab.count(css(".find")) == 0
 }
 
-test "a damaged save gives a new week" {
+test "a damaged save gives a new week, and isn't written over just by looking" {
   tab = open_blank_tab()
   tab.store(:local, "voyage", `{"house":-4}`)
   tab.visit("/")
   expect charge(tab) == "Charge: 6 of 6"
+  expect tab.stored(:local, "voyage") == `{"house":-4}`
 }
