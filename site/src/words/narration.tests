@@ -1,5 +1,5 @@
 import ../rules/finds { Nature }
-import ../rules/fixtures { play_all, random_week, tidy_voyage }
+import ../rules/fixtures { idle_until, play_all, random_week, tidy_voyage }
 import ../rules/geography { Day, Room }
 import ../rules/household { HouseNumber, Household }
 import ../rules/journal { Note }
@@ -106,6 +106,19 @@ test "a day's journal" {
     "At dusk, the tread of Softpad stopped short at the Home Light, where I last saw the Empty "
       + "Crown. Both knees struck the floor. When the tread went on, it was much lighter.",
   ]
+}
+
+test "from its dock, the robot can't tell how warm the floor is in another room" {
+  var week = tidy_voyage(:quarrel)
+  idle_until(edit week, :wednesday)
+  play_all(edit week, [:sail(:shoes), :handle(:keep, :apology), :sail(:plant)])
+  play_all(edit week, [:handle(:push, :apology), :dock])
+  told = todays_words(week)
+  expect told.contains("stopped short at the Lone Tree") and not told.contains("warm")
+}
+
+fn todays_words(week: Voyage) -> Text {
+  week.journal.on(week.day).map(entry => narrate(entry, week.home.cast)).join(" ")
 }
 
 test "two falls in one room don't read as the same line twice" {
