@@ -4,6 +4,7 @@ import ../rules/geography { Day, Room }
 import ../rules/household { HouseNumber, Household }
 import ../rules/journal { Note }
 import ../rules/senses { Sense, Source, can_sense }
+import ../rules/story { Sign, felt }
 import ../rules/voyage { Voyage }
 import ../stories/catalog { Situation }
 import ../stories/trifles
@@ -58,6 +59,55 @@ test "all that a story gives the robot to say is in its own voice" {
     expect not Find.all.any(find => line.contains(find.grand))
     expect not Giant.all.any(giant => line.contains(giant.grand))
   }
+}
+
+const words_of_nearness: List<Text> = [
+  "warm", "hot", "wet", "dry", "salt", "smell", "smells", "reeks", "see", "saw", "watch", "bright",
+  "red", "yellow", "green", "blue", "brown", "gray", "white", "black",
+]
+
+const words_of_sound: List<Text> = [
+  "called", "calls", "said", "says", "hear", "heard", "sound", "sounds", "sounded", "voice", "sang",
+  "sings", "sigh", "sniff", "thunder", "thunders", "murmuring", "music",
+]
+
+const words_of_height: List<Text> = [
+  "height", "top", "summit", "crater", "craters", "head", "hand", "hands", "arm", "arms", "eyes",
+]
+
+fn words_beyond(sense: Sense) -> List<Text> {
+  match sense {
+    :tremor => words_of_nearness + words_of_sound + words_of_height
+    :hearing => words_of_nearness
+    :sight | :touch | :smell => words_of_height
+  }
+}
+
+test "no sentence of a story has a word for what its sense can't reach" {
+  var signs = List<Sign>()
+  for tale in Situation.all.map(situation => situation.story()) {
+    for scene in Day.all.flat_map(day => [tale.scene(day, 0), tale.scene(day, 10)]) {
+      signs.append(scene.signs.filter(sign => can_sense(scene.place, scene.source_of(sign))))
+    }
+
+    // The robot is at its dock when anything is found.
+    for thread in tale.threads + trifles.all.map(trifle => trifle.thread(:monday)) {
+      signs.append([felt(thread.if_owner_sees.heroic), felt(thread.if_other_sees.heroic)])
+    }
+  }
+
+  var overreaching = List<Text>()
+  for sign in signs {
+    overreaching.append(words_in(sign.text).filter(word => words_beyond(sign.sense).has(word)))
+  }
+
+  expect overreaching == []
+}
+
+fn words_in(line: Str) -> List<Text> {
+  var bare = line.lower_ascii()
+  for mark in [".", ",", "!", "?", ":"] { bare = bare.replace(mark, "") }
+  bare.words().list().map(word => Text(word))
 }
 
 test "so is the journal of any week" (number: HouseNumber, seed: u8) {
