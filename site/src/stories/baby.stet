@@ -159,7 +159,7 @@ const scan = Thread {
   look: "It shows a gray storm on a black night. In the eye of the storm lies a bean.",
   if_owner_sees: Telling {
     plain: "$A had thought it a bad omen to lose it. They spent the evening arguing over whose nose it was.",
-    heroic: "It called the other tread over, and the two of them rocked together for an hour.",
+    heroic: "The other tread hurried over, and the two of them rocked together for an hour.",
   },
   if_other_sees: Telling {
     plain: "$B didn't know that it was missing, and tidied it into a folder.",

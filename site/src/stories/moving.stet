@@ -85,7 +85,7 @@ const separate_suppers = Scene {
   company: :alone(:partner),
   plain: "$B defrosted the freezer, and ate what was in it alone, standing up.",
   signs: [
-    felt("The hum that has sounded since the world began has stopped."),
+    felt("The hum that has been in the floor since the world began has stopped."),
     heard("Drip. Drip. One spoon, scraping."),
     seen(0, "The ice is in retreat! $B stands in the meltwater, and does not trouble to step out."),
     seen(140, "clean squares on the door, where the postcards used to be"),

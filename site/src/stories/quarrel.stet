@@ -62,7 +62,7 @@ const packing = Scene {
   signs: [
     felt("Upheaval! New land is rising where I charted open floor."),
     heard("Something screeches, long and sticky, and is bitten off."),
-    smelled("The range smells of bananas. $B is hurling things into its craters, from a height."),
+    smelled("The range smells of bananas. Wherever $B stamps, there is a crash, and a slope bulges."),
     seen(45, "the word MINE, in marker pen"),
   ],
 }
@@ -197,7 +197,7 @@ const apology = Thread {
   },
   if_other_sees: Telling {
     plain: "$B read all three pages, looking for the word “but”. It wasn't there.",
-    heroic: "It stood until the boards grew warm. Then it went and stood near the other tread.",
+    heroic: "It stood so long that I almost lost it. Then it went and stood near the other tread.",
   },
   if_unseen: "$A had found exactly the right words, and $B never read them.",
 }
