@@ -167,6 +167,23 @@ test "from its dock, the robot can't tell how warm the floor is in another room"
   expect told.contains("stopped short at the Lone Tree") and not told.contains("warm")
 }
 
+test "the robot doesn't hear a fridge that's switched off" {
+  var week = tidy_voyage(:move)
+  idle_until(edit week, :thursday)
+  play_all(edit week, [:sail(:fridge)])
+  told = todays_words(week)
+  expect told.contains("has stopped") and not told.contains("sings")
+}
+
+test "nor does it rule out a giant whose tread it will feel at dusk" {
+  var week = tidy_voyage(:move)
+  idle_until(edit week, :saturday)
+  play_all(edit week, [:sail(:shoes), :handle(:keep, :house_key), :sail(:rug)])
+  play_all(edit week, [:handle(:push, :house_key), :dock])
+  told = todays_words(week)
+  expect told.contains("that tread ran to the other") and not told.contains("only one tread")
+}
+
 fn todays_words(week: Voyage) -> Text {
   week.journal.on(week.day).map(entry => narrate(entry, week.home.cast)).join(" ")
 }
