@@ -4,7 +4,7 @@ import ../rules/geography { Day, Room }
 import ../rules/household { HouseNumber, Household }
 import ../rules/journal { Note }
 import ../rules/senses { Sense, Source, can_sense }
-import ../rules/story { Sign, felt }
+import ../rules/story { Scene, Sign, Story, felt }
 import ../rules/voyage { Voyage }
 import ../stories/catalog { Situation }
 import ../stories/trifles
@@ -38,6 +38,10 @@ fn expect_robot_voice(line: Str) {
   }
 }
 
+fn every_scene(tale: Story) -> List<Scene> {
+  Day.all.flat_map(day => [tale.scene(day, 0), tale.scene(day, 10)])
+}
+
 test "all that a story gives the robot to say is in its own voice" {
   tale = each(Situation.all).story()
   var lines: List<Text> = [tale.bright.heroic, tale.middling.heroic, tale.bleak.heroic]
@@ -46,7 +50,7 @@ test "all that a story gives the robot to say is in its own voice" {
     lines.push(lore.scent(thread.nature, "$A"))
   }
 
-  for scene in Day.all.flat_map(day => [tale.scene(day, 0), tale.scene(day, 10)]) {
+  for scene in every_scene(tale) {
     for sign in scene.signs {
       if can_sense(scene.place, scene.source_of(sign)) { lines.push(sign.text) }
     }
@@ -86,7 +90,7 @@ fn words_beyond(sense: Sense) -> List<Text> {
 test "no sentence of a story has a word for what its sense can't reach" {
   var signs = List<Sign>()
   for tale in Situation.all.map(situation => situation.story()) {
-    for scene in Day.all.flat_map(day => [tale.scene(day, 0), tale.scene(day, 10)]) {
+    for scene in every_scene(tale) {
       signs.append(scene.signs.filter(sign => can_sense(scene.place, scene.source_of(sign))))
     }
 
@@ -182,6 +186,22 @@ test "nor does it rule out a giant whose tread it will feel at dusk" {
   play_all(edit week, [:handle(:push, :house_key), :dock])
   told = todays_words(week)
   expect told.contains("that tread ran to the other") and not told.contains("only one tread")
+}
+
+// A place is described in the same words in any story, on whichever day it's first visited.
+test "no place is described by something that a scene has put an end to" {
+  (news, gone) = each(
+    ("has stopped", "hum hums sings note drone drones"),
+    ("Daylight has touched", "sun dark darkness gloom blind bumping"),
+    ("dragging the Cardboard Mountains", "immovable eternal forever"),
+  )
+  scenes = Situation.all.flat_map(situation => every_scene(situation.story()))
+  changed =
+    scenes.filter(scene => scene.signs.any(sign => with_giants(sign.text, cast).contains(news)))
+  expect not changed.is_empty()
+  for scene in changed {
+    expect words_in(lore.first_sight(scene.place)).filter(word => words_in(gone).has(word)) == []
+  }
 }
 
 fn todays_words(week: Voyage) -> Text {
