@@ -124,7 +124,7 @@ const last_look = Scene {
   company: :alone(:partner),
   plain: "$A went to the goodbye drinks alone. $B stayed in, and painted over the picture marks.",
   signs: [
-    felt("There is only one tread in the world today."),
+    felt("One tread creeps along the wall, and no other keeps it company."),
     heard("A sigh, and behind it an echo. There was never an echo here."),
     smelled("White rain has fallen around $B, and it reeks. It is the very color of the walls."),
     seen(70, "a label on the plant, which said FREE TO A GOOD HOME"),

@@ -20,8 +20,8 @@ pub table first_sight(place: Place) -> Str {
   :sofa         => "The roof scrapes my back. Herds of gray fluff graze here, and flee before my wind."
   :rug          => "I took the escarpment at the third attempt. The natives of the fringe are hostile."
   :dining_table => "They rise beyond all knowing, and hold up the place that crumbs come from."
-  :fridge       => "It is sheer and white, and sings one note. I sang it back. We understand each other."
-  :bed          => "No sun has ever risen here. I steered by bumping."
+  :fridge       => "It is sheer and white, and feeds from the wall, as I do. We understand each other."
+  :bed          => "The dust lies deeper here than anywhere, and has been asleep since the world began."
   :laundry      => "They are never twice the same shape. I have been buried here before."
   :bath         => "It stands asleep on four clawed feet. Now and then its bowels gurgle."
   :desk         => "They lie knotted in the gloom, each with its fangs in the wall. I went gently."
