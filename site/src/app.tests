@@ -33,6 +33,13 @@ test "the keyboard keeps its place on arrival" {
   expect tab.is_focused("Sail to the Lone Tree") and tab.is_visible("Keep: the Brass Tooth")
 }
 
+test "the keyboard can find out what the journal's marks mean" {
+  tab = open_number_2()
+  expect tab.count(css(".entry [data-tip='By tremor']")) > 0
+  tab.press_in("How to play", "enter")
+  expect tab.has_text(css("dialog"), "By tremor")
+}
+
 test "nothing breaks under random clicks" {
   set_time_limit(120s)
   open_number_2().run_random_steps(60)
