@@ -40,6 +40,18 @@ test "the keyboard can find out what the journal's marks mean" {
   expect tab.has_text(css("dialog"), "By tremor")
 }
 
+test "every tooltip can be reached by the keyboard, or else is in the guide" {
+  tab = open_number_2(moves: [:sail(:plant), :handle(:swallow, :house_key), :sail(:rug)])
+  tab.press_in("How to play", "enter")
+  var mouse_only = "[data-tip]:not(button, [tabindex='0'])"
+  for meaning in tab.texts(css("dialog .senses > span")) {
+    mouse_only.add(":not([data-tip='{meaning}'])")
+  }
+
+  expect tab.count(css("[data-tip]")) > 0
+  expect tab.count(css(mouse_only)) == 0
+}
+
 test "nothing breaks under random clicks" {
   set_time_limit(120s)
   open_number_2().run_random_steps(60)
