@@ -42,7 +42,7 @@ view Bin() {
     <h2>"The bin"</h2>
     <div class="gullet">
       for find in @swallowed {
-        <span role="img" aria-label={find.grand} data-tip={find.grand}>
+        <span role="img" tabindex="0" aria-label={find.grand} data-tip={find.grand}>
           <Canvas shown={:trinket(find)}/>
         </span>
       }

@@ -6,6 +6,7 @@ aside p { margin: 0.35rem 0; line-height: 1.35 }
 
 h2 { outline: none }
 ul { display: grid; gap: 0.6rem; margin: 0; padding: 0; list-style: none; line-height: 1.35 }
+.senses > span { display: inline-flex; align-items: center; gap: 0.25em; margin-right: 0.8em; vertical-align: top }
 
 .mark {
   display: inline-block;

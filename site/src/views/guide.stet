@@ -4,11 +4,22 @@ import widgets/dialog
 import ../rules/floor { bin_size, hold_size }
 import ../rules/geography { full_charge }
 import ../rules/giants { Giant }
+import ../rules/senses { Sense }
 import ../rules/voyage { trash_day }
 
 // The mark of a place where this giant walks every day.
 pub view Footprints(giant: Giant) {
   <span class="prints" style.background-color={giant.color}><Icon name={icons.footprints}/></span>
+}
+
+pub view SenseMark(sense: Sense) {
+  match sense {
+    :sight => <Icon name={icons.eye}/>
+    :touch => <Icon name={icons.circle_dot}/>
+    :smell => <Icon name={icons.wind}/>
+    :hearing => <Icon name={icons.ear}/>
+    :tremor => <Icon name={icons.activity}/>
+  }
 }
 
 pub view Preface() {
@@ -41,6 +52,11 @@ pub view Guide(on.close) {
         <span class="mark tremor"></span> " Rings show where today's drama is. "
         <span class="mark">"?"</span> " means that something is hidden in that room. "
         <span class="mark urgent">"!"</span> " means that it's lying in someone's way, so hurry."
+      </li>
+      <li class="senses">
+        <b>"Read the journal. "</b>
+        "The mark beside a line says how the robot knows. "
+        for sense in Sense.all { <span><SenseMark sense={sense}/>"By {sense.name}"</span> }
       </li>
       <li>
         <b>"Push a find into view, "</b>

@@ -1,10 +1,9 @@
 // The journal, as the robot has written it so far.
-import icons { Icon }
 import ../play
 import ../rules/geography { Day }
 import ../rules/journal { Entry }
 import ../words/narration { narrate }
-import ./guide { Preface }
+import ./guide { Preface, SenseMark }
 
 // `children` come after the latest entry, and scroll with it.
 pub view Logbook(children: view()) {
@@ -34,13 +33,7 @@ view Line(entry: Entry) {
     class.news={entry.note is :halt(_, _, _, _) | :emptied(_, _)}
   >
     <span class="sense" data-tip="By {entry.source.sense.name}">
-      match entry.source.sense {
-        :sight => <Icon name={icons.eye}/>
-        :touch => <Icon name={icons.circle_dot}/>
-        :smell => <Icon name={icons.wind}/>
-        :hearing => <Icon name={icons.ear}/>
-        :tremor => <Icon name={icons.activity}/>
-      }
+      <SenseMark sense={entry.source.sense}/>
     </span>
     {narrate(entry, play.week.home.cast)}
   </p>
