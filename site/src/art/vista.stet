@@ -30,6 +30,17 @@ pub fn Vista.new(week: Voyage) -> Vista {
   claim result.in_view == week.floor.finds_in(:in_view(week.robot_at))
   claim result.present.is_empty() or (week.phase == :daylight and week.scene.place == week.robot_at)
 
+  // At a scene, it has the feet of just those who are in it.
+  claim if week.phase == :daylight and week.scene.place == week.robot_at {
+    every giant: Giant {
+      result.present.has(giant) == match week.scene.company {
+        :alone(:lead) => giant == week.home.cast.lead
+        :alone(:partner) => giant == week.home.cast.partner
+        else => giant == week.home.cast.lead or giant == week.home.cast.partner
+      }
+    }
+  }
+
   (place, is_dusk) = (week.robot_at, week.phase != :daylight)
   has_scene = week.scene.place == place and not is_dusk
   Vista {

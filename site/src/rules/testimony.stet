@@ -83,7 +83,7 @@ spec fn has_visited(week: Voyage) -> Bool {
   week.robot_at == :dock or any entry in week.journal.entries { entry.robot_at == week.robot_at }
 }
 
-spec fn giant_of(week: Voyage, role: Role) -> Giant {
+pub spec fn giant_of(week: Voyage, role: Role) -> Giant {
   if role == :lead { week.home.cast.lead } else { week.home.cast.partner }
 }
 

@@ -161,6 +161,12 @@ pub fn Voyage.emptying_due(self) -> Emptying? {
 
 // The giants whose fresh tracks are where the robot stands.
 pub fn Voyage.passers_by(self) -> List<Giant> {
+  claim every giant: Giant {
+    result.has(giant) == any role: Role {
+      giant == testimony.giant_of(self, role) and @home.passes(role, @robot_at, @scene)
+    }
+  }
+
   @home.cast.those(role => @home.passes(role, @robot_at, @scene))
 }
 

@@ -62,7 +62,9 @@ const packing = Scene {
   signs: [
     felt("Upheaval! New land is rising where I charted open floor."),
     heard("Something screeches, long and sticky, and is bitten off."),
-    smelled("The range smells of bananas. Wherever $B stamps, there is a crash, and a slope bulges."),
+    smelled(
+      "The range smells of bananas. Wherever $B stamps, there is a crash, and a slope bulges."
+    ),
     seen(45, "the word MINE, in marker pen"),
   ],
 }
