@@ -1,13 +1,13 @@
 // What makes a journal entry true. The journal itself only asks whether an entry's source could be
 // sensed from the place that the entry gives. This ties both of them, and the note, to the world.
 import ./finds { Find }
-import ./floor { Item }
+import ./floor { Emptying, Item }
 import ./giants { Giant }
 import ./journal { Entry, Journal, Note, Sighting }
 import ./laws
 import ./senses { Source }
 import ./story { Role }
-import ./voyage { Voyage }
+import ./voyage { Move, Voyage }
 
 // `week` is how things stand as the entry is written.
 pub spec fn is_true(week: Voyage, entry: Entry) -> Bool {
@@ -44,14 +44,7 @@ pub spec fn is_happening(week: Voyage, source: Source, note: Note) -> Bool {
       lies_here(week, item) and sighting == sighting_of(week, item)
     }
     :did(deed, find) => is_touched_here and laws.is_done(week, deed, find)
-    :emptied(emptying, swallowed) => is_touched_here
-      and (if laws.is_jammed(week) {
-        emptying == :onto_floor
-      } else {
-        emptying == :into_trash and week.day == :friday
-      })
-      and swallowed
-        == week.floor.items.filter(item => item.spot == :in_bin).map(item => item.thread.find)
+    :emptied(emptying, swallowed) => is_touched_here and is_due(week, emptying, swallowed)
     :halt(giant, find, was_spotted, aftermath) => is_felt
       and was_spotted == has_met(week.journal, find)
       and any item in week.floor.items {
@@ -69,6 +62,56 @@ pub spec fn is_happening(week: Voyage, source: Source, note: Note) -> Bool {
       not (item.spot is :found(discovery) and discovery.day == week.day)
     }
   }
+}
+
+// Whether an entry tells of something that this move brought about. A thing can lie in view without
+// having been pushed, and a bin can be due for emptying all day, so `is_true` isn't enough.
+pub spec fn is_news(before: Voyage, move: Move, after: Voyage, entry: Entry) -> Bool {
+  is_here_and_now =
+    (entry.day, entry.robot_at, entry.source.place) == (after.day, after.robot_at, after.robot_at)
+
+  match entry.note {
+    :woke | :fall(_, _, _) => move == :sleep and is_true(after, entry)
+    :sign(_) => move is :sleep | :sail(_) and is_true(after, entry)
+    :landfall(_) => move == :sail(after.robot_at) and is_here_and_now
+    :paths(_) | :spotted(_) => move is :sail(_) and is_true(after, entry)
+    :did(deed, find) => move == :handle(deed, find) and is_true(after, entry)
+    :emptied(emptying, swallowed) =>
+      move == :dock and is_here_and_now and is_due(before, emptying, swallowed)
+    :halt(_, _, _, _) | :quiet_dusk => move == :dock and is_true(after, entry)
+  }
+}
+
+pub spec fn adds_only_news(before: Voyage, move: Move, after: Voyage) -> Bool {
+  every i in before.journal.entries.size..after.journal.entries.size {
+    is_news(before, move, after, after.journal.entries[i])
+  }
+}
+
+pub spec fn adds_only_signs(before: Voyage, after: Voyage) -> Bool {
+  entries = after.journal.entries
+  every i in before.journal.entries.size..entries.size {
+    entries[i].note is :sign(_) and is_true(after, entries[i])
+  }
+}
+
+pub spec fn adds_only_treads(before: Voyage, after: Voyage) -> Bool {
+  entries = after.journal.entries
+  every i in before.journal.entries.size..entries.size {
+    entries[i].note is :halt(_, _, _, _) | :quiet_dusk and is_true(after, entries[i])
+  }
+}
+
+spec fn is_due(week: Voyage, emptying: Emptying, swallowed: [Find]) -> Bool {
+  is_right_kind = if laws.is_jammed(week) {
+    emptying == :onto_floor
+  } else {
+    emptying == :into_trash and week.day == :friday
+  }
+
+  is_right_kind
+    and swallowed
+      == week.floor.items.filter(item => item.spot == :in_bin).map(item => item.thread.find)
 }
 
 pub spec fn has_met(log: Journal, find: Find) -> Bool {

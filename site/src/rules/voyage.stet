@@ -33,6 +33,10 @@ pub type Voyage {
   claim identical(@scene, @scene_on(@day))
   // What has been written in the journal is never changed or taken out.
   claim every method { (old @journal.entries).is_prefix_of(@journal.entries) }
+  // Nor can a method that's added later write what no move could have.
+  claim every pub method {
+    any cause: Move { testimony.adds_only_news(old self, cause, self) }
+  }
   // Looking about and taking notes changes nothing but the journal.
   claim every method except [play, wake, sail, end_day, sleep] {
     identical(self, Voyage { ..old self, journal: @journal })
@@ -64,6 +68,9 @@ pub fn Voyage.play(edit self, move: Move) -> Bool {
   claim never uses Journal.offer except [Voyage.write]
   claim result == laws.is_allowed(old self, move)
   claim if result { laws.takes_effect(old self, move, self) } else { identical(self, old self) }
+
+  // The journal tells only of what this move brought about, by whatever way an entry got in.
+  claim testimony.adds_only_news(old self, move, self)
 
   // The people and their things stay the same. Only where a thing lies can change.
   claim identical(@home, old @home) and @floor.items.size == old @floor.items.size
@@ -189,6 +196,7 @@ fn Voyage.wake(edit self) {
 fn Voyage.sail(edit self, place: Place) {
   proved require @can_sail_to(place)
   claim laws.takes_effect(old self, :sail(place), self)
+  claim testimony.adds_only_news(old self, :sail(place), self)
 
   is_first = not @journal.has_charted(place)
   @charge -= fare(@robot_at, place)
@@ -197,6 +205,8 @@ fn Voyage.sail(edit self, place: Place) {
   if is_first { @study_paths() }
   @take_in_scene()
   for item in @floor.items.filter(item => item.spot.is_at(place)) {
+    invariant testimony.adds_only_news(old self, :sail(place), self)
+
     if @journal.sighting_of(item.thread.find) is none { @examine(item) }
   }
 }
@@ -218,6 +228,7 @@ fn Voyage.examine(edit self, item: Item) {
 fn Voyage.end_day(edit self) {
   proved require @phase == :daylight
   claim laws.takes_effect(old self, :dock, self)
+  claim testimony.adds_only_news(old self, :dock, self)
 
   @robot_at = :dock
   @phase = :dusk
@@ -235,11 +246,13 @@ fn Voyage.end_day(edit self) {
 
 fn Voyage.feel_for_discoveries(edit self) {
   proved require @phase == :dusk
+  claim testimony.adds_only_treads(old self, self)
 
   halts = @floor.items.filter_map(item => @halt_over(item))
   if halts.is_empty() { @notice(:tremor, :dock, :quiet_dusk) }
   for halt in halts {
     invariant identical(self, Voyage { ..old self, journal: @journal })
+    invariant testimony.adds_only_treads(old self, self)
     invariant every find: Find {
       testimony.has_met(@journal, find) == testimony.has_met(old @journal, find)
     }
@@ -261,6 +274,7 @@ fn Voyage.halt_over(self, item: Item) -> Entry? {
 fn Voyage.sleep(edit self) {
   proved require @phase == :dusk
   claim laws.takes_effect(old self, :sleep, self)
+  claim testimony.adds_only_news(old self, :sleep, self)
 
   tomorrow = @day.next() else {
     @phase = :over
@@ -275,7 +289,11 @@ fn Voyage.sleep(edit self) {
 }
 
 fn Voyage.take_in_scene(edit self) {
+  claim testimony.adds_only_signs(old self, self)
+
   for sign in copy @scene.signs {
+    invariant testimony.adds_only_signs(old self, self)
+
     entry = @entry(@scene.source_of(sign), :sign(sign.text))
     if not @journal.has_told(entry) { @write(entry) }
   }
@@ -290,6 +308,7 @@ fn Voyage.notice(edit self, sense: Sense, place: Place, note: Note) {
 // The only way into the journal, so whoever adds a kind of entry has to prove that it's true.
 fn Voyage.write(edit self, entry: Entry) {
   proved require testimony.is_true(self, entry)
+  claim identical(self, old self) or @journal.entries == old @journal.entries + [entry]
 
   @journal.offer(entry)
 }
