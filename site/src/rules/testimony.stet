@@ -102,6 +102,43 @@ pub spec fn adds_only_treads(before: Voyage, after: Voyage) -> Bool {
   }
 }
 
+// Whether the journal has each fall, find, deed, emptying and discovery that an allowed move
+// brings.
+pub spec fn misses_nothing(before: Voyage, move: Move, after: Voyage) -> Bool {
+  entries = after.journal.entries
+  start = before.journal.entries.size
+  match move {
+    :sail(_) => every item in after.floor.items {
+      if lies_here(after, item) { has_met(after.journal, item.thread.find) }
+    }
+    :handle(deed, find) => any i in start..entries.size { entries[i].note == :did(deed, find) }
+    :dock => (if laws.is_jammed(before) or before.day == :friday {
+      any i in start..entries.size { entries[i].note is :emptied(_, _) }
+    }) and has_each_halt(after)
+    :sleep => after.phase == :over or has_each_fall(after)
+  }
+}
+
+pub spec fn has_each_halt(week: Voyage) -> Bool {
+  every item in week.floor.items {
+    if item.spot is :found(discovery) and discovery.day == week.day {
+      any entry in week.journal.entries {
+        entry.note is :halt(_, find, _, _) and find == item.thread.find
+      }
+    }
+  }
+}
+
+pub spec fn has_each_fall(week: Voyage) -> Bool {
+  every item in week.floor.items {
+    if item.thread.lost_on == week.day { has_felt_fall(week.journal, item.thread.find) }
+  }
+}
+
+pub spec fn has_felt_fall(log: Journal, find: Find) -> Bool {
+  any entry in log.entries { entry.note is :fall(fallen, _, _) and fallen == find }
+}
+
 spec fn is_due(week: Voyage, emptying: Emptying, swallowed: [Find]) -> Bool {
   is_right_kind = if laws.is_jammed(week) {
     emptying == :onto_floor

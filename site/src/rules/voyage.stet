@@ -56,6 +56,10 @@ pub fn Voyage.new(home: Household) -> Voyage {
         == if item.thread.lost_on == :monday { laws.landing(item) } else { :not_yet_lost }
   }
 
+  // The journal opens with Monday's falls, and all that it says is true.
+  claim testimony.has_each_fall(result)
+  claim every entry in result.journal.entries { testimony.is_true(result, entry) }
+
   scene = home.situation.story().scene(:monday, 0)
   var voyage = Voyage { home, floor: Floor(home.losses), scene }
   voyage.wake()
@@ -71,6 +75,9 @@ pub fn Voyage.play(edit self, move: Move) -> Bool {
 
   // The journal tells only of what this move brought about, by whatever way an entry got in.
   claim testimony.adds_only_news(old self, move, self)
+
+  // And it misses nothing that happens to a lost thing.
+  claim if result { testimony.misses_nothing(old self, move, self) }
 
   // The people and their things stay the same. Only where a thing lies can change.
   claim identical(@home, old @home) and @floor.items.size == old @floor.items.size
@@ -188,7 +195,10 @@ fn Voyage.wake(edit self) {
   @floor.drop_losses(@day)
   @notice(:touch, :dock, :woke)
   @take_in_scene()
-  for i, item in @floor.items.filter(item => item.thread.lost_on == @day) {
+  fallen = @floor.items.filter(item => item.thread.lost_on == @day)
+  for i, item in fallen {
+    invariant every done in fallen[..i] { testimony.has_felt_fall(@journal, done.thread.find) }
+
     @notice(:tremor, item.falls_at, :fall(item.thread.find, item.spot is :in_view(_), i == 0))
   }
 }
@@ -197,6 +207,7 @@ fn Voyage.sail(edit self, place: Place) {
   proved require @can_sail_to(place)
   claim laws.takes_effect(old self, :sail(place), self)
   claim testimony.adds_only_news(old self, :sail(place), self)
+  claim testimony.misses_nothing(old self, :sail(place), self)
 
   is_first = not @journal.has_charted(place)
   @charge -= fare(@robot_at, place)
@@ -204,8 +215,17 @@ fn Voyage.sail(edit self, place: Place) {
   @notice(:sight, place, :landfall(is_first))
   if is_first { @study_paths() }
   @take_in_scene()
-  for item in @floor.items.filter(item => item.spot.is_at(place)) {
-    invariant testimony.adds_only_news(old self, :sail(place), self)
+  @look_for_finds()
+}
+
+fn Voyage.look_for_finds(edit self) {
+  claim testimony.adds_only_news(old self, :sail(@robot_at), self)
+  claim testimony.misses_nothing(old self, :sail(@robot_at), self)
+
+  underfoot = @floor.items.filter(item => item.spot.is_at(@robot_at))
+  for i, item in underfoot {
+    invariant every done in underfoot[..i] { testimony.has_met(@journal, done.thread.find) }
+    invariant testimony.adds_only_news(old self, :sail(@robot_at), self)
 
     if @journal.sighting_of(item.thread.find) is none { @examine(item) }
   }
@@ -218,6 +238,7 @@ fn Voyage.study_paths(edit self) {
 
 fn Voyage.examine(edit self, item: Item) {
   proved require @floor.items.has(item) and testimony.lies_here(self, item)
+  claim testimony.has_met(@journal, item.thread.find)
 
   thread = item.thread
   smells_of = @home.cast.giant(thread.owner)
@@ -229,6 +250,7 @@ fn Voyage.end_day(edit self) {
   proved require @phase == :daylight
   claim laws.takes_effect(old self, :dock, self)
   claim testimony.adds_only_news(old self, :dock, self)
+  claim testimony.misses_nothing(old self, :dock, self)
 
   @robot_at = :dock
   @phase = :dusk
@@ -247,10 +269,12 @@ fn Voyage.end_day(edit self) {
 fn Voyage.feel_for_discoveries(edit self) {
   proved require @phase == :dusk
   claim testimony.adds_only_treads(old self, self)
+  claim testimony.has_each_halt(self)
 
   halts = @floor.items.filter_map(item => @halt_over(item))
   if halts.is_empty() { @notice(:tremor, :dock, :quiet_dusk) }
-  for halt in halts {
+  for i, halt in halts {
+    invariant every done in halts[..i] { @journal.entries.has(done) }
     invariant identical(self, Voyage { ..old self, journal: @journal })
     invariant testimony.adds_only_treads(old self, self)
     invariant every find: Find {
@@ -263,6 +287,10 @@ fn Voyage.feel_for_discoveries(edit self) {
 
 // What comes through the floor if someone has found this item today.
 fn Voyage.halt_over(self, item: Item) -> Entry? {
+  claim if item.spot is :found(discovery) and discovery.day == @day {
+    result is some(halt) and halt.note is :halt(_, find, _, _) and find == item.thread.find
+  }
+
   :found(discovery) = item.spot else return none
   if discovery.day != @day { return none }
   was_spotted = @journal.sighting_of(item.thread.find) is not none
@@ -275,6 +303,7 @@ fn Voyage.sleep(edit self) {
   proved require @phase == :dusk
   claim laws.takes_effect(old self, :sleep, self)
   claim testimony.adds_only_news(old self, :sleep, self)
+  claim testimony.misses_nothing(old self, :sleep, self)
 
   tomorrow = @day.next() else {
     @phase = :over
