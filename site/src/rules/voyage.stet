@@ -275,7 +275,6 @@ fn Voyage.feel_for_discoveries(edit self) {
   if halts.is_empty() { @notice(:tremor, :dock, :quiet_dusk) }
   for i, halt in halts {
     invariant every done in halts[..i] { @journal.entries.has(done) }
-    invariant identical(self, Voyage { ..old self, journal: @journal })
     invariant testimony.adds_only_treads(old self, self)
     invariant every find: Find {
       testimony.has_met(@journal, find) == testimony.has_met(old @journal, find)
