@@ -1,3 +1,5 @@
+import codec
+import sha256
 import ../rules/fixtures { idle_to_the_end, idle_until, play_all, random_week, tidy_voyage }
 import ../rules/floor { Spot }
 import ../rules/household { HouseNumber, last_house }
@@ -192,4 +194,29 @@ fn put_right(edit week: Voyage, item: Item) {
   haunt = week.home.person(reader).haunts.filter(place => place != week.scene.place)[0]
   if haunt != week.robot_at { play_all(edit week, [:sail(haunt)]) }
   play_all(edit week, [:handle(:push, thread.find)])
+}
+
+// A save is only a house number and its moves, so a scene that moved, or had other people in it,
+// would change weeks that have already been played.
+test "the same house and moves give the finds and the ending that they always have" {
+  set_time_limit(120s)
+  helpful = List.filled_by(128, i => helpful_week(i + 1, day => ((i >> Int(day)) & 1) == 1))
+  outcomes = (helpful + List.filled_by(128, i => random_week(i + 1, i))).map(outcome)
+  expect codec.hex(sha256.sha256(outcomes.join("\n")))
+    == "7bde70dac6d80680b0e7872c42581168b484d38fe868f4bd2542730654decea4"
+}
+
+fn outcome(week: Voyage) -> Text {
+  scenes = Day.all.map(day => {
+    played = week.scene_on(day)
+    present = Role.all.filter(role => played.company.has(role)).map(role => Text(role.name))
+    "{played.place.name} {present.join("+")}"
+  })
+
+  finds = week.floor.items.filter_map(item => {
+    :found(discovery) = item.spot else return none
+    "{item.thread.find.name} {discovery.finder.name} {discovery.place.name} {discovery.day.name}"
+  })
+
+  "{scenes.join(", ")}; {finds.join(", ")}; {ending(week).title}"
 }
