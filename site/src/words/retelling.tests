@@ -220,3 +220,45 @@ fn outcome(week: Voyage) -> Text {
 
   "{scenes.join(", ")}; {finds.join(", ")}; {ending(week).title}"
 }
+
+fn plain_words(week: Voyage, day: Day) -> List<Text> {
+  passages(week, day).map(passage => passage.plain)
+}
+
+fn expect_beginnings(lines: [Text], beginnings: [Str]) {
+  expect lines.size == beginnings.size
+  for i, beginning in beginnings { expect lines[i].first_bytes(beginning.size) == beginning }
+}
+
+test "at No. 1, Sunday's finds are told before they leave for the birth" {
+  var week = Voyage(Household(1))
+  idle_until(edit week, :sunday)
+  play_all(edit week, [:sail(:rug), :handle(:push, :crib_bolt)])
+  play_all(edit week, [:sail(:fridge), :handle(:push, :scan)])
+  idle_to_the_end(edit week)
+  expect_beginnings(plain_words(week, :sunday), [
+    "The robot left the last bolt of the crib",
+    "The robot left the ultrasound picture",
+    "Remy came across the last bolt of the crib",
+    "Noor came across the ultrasound picture",
+    "Noor's water broke",
+  ])
+  expect ending(week).title == "The Night Watch"
+  expect_beginnings(plain_words(week, :thursday), [
+    "Noor lay awake",
+    "Noor came across the train ticket",
+  ])
+}
+
+test "at No. 17, the ring is found before the taxi is waiting" {
+  var week = Voyage(Household(17))
+  idle_until(edit week, :sunday)
+  play_all(edit week, [:sail(:rug), :handle(:push, :wedding_ring)])
+  idle_to_the_end(edit week)
+  expect_beginnings(plain_words(week, :sunday), [
+    "The robot left the wedding ring",
+    "Yuki came across the wedding ring",
+    "Yuki stood at the door with a suitcase",
+  ])
+  expect ending(week).title == "Over the Edge"
+}
