@@ -134,8 +134,8 @@ test "so is its side of the retelling, which quotes the journal" (number: HouseN
       }
     }
 
-    expect retelling.passages(week, day).map(passage => passage.heroic)
-      == [signs.join(" ")] + events
+    events.insert(if day == :sunday { events.size } else { 0 }, signs.join(" "))
+    expect retelling.passages(week, day).map(passage => passage.heroic) == events
   }
 }
 

@@ -24,6 +24,10 @@ pub fn opening(home: Household) -> Passage {
 }
 
 pub fn passages(week: Voyage, day: Day) -> List<Passage> {
+  // Nothing comes between Sunday's scene and the ending that it leads into.
+  claim if day == :sunday { result.last() == scene(week, day) }
+  claim if day != :sunday { result.first() == scene(week, day) }
+
   var told: List<Passage> = [scene(week, day)]
   told.append(week.journal.on(day).filter_map(entry => event(week, entry)))
   told

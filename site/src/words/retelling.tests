@@ -110,7 +110,9 @@ test "the scenes and the ending follow from what was found" {
         }
       }
 
-      expect passages(week, day)[0].plain.starts_with(filled_in(week.home, played.plain))
+      told = plain_words(week, day)
+      position = if day == :sunday { told.size - 1 } else { 0 }
+      expect told[position].starts_with(filled_in(week.home, played.plain))
     }
 
     warmth = model_warmth_before(week, 7)
