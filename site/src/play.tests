@@ -1,6 +1,6 @@
 import json
 import test_tabs { BrowserTab, css, open_blank_tab, open_tab, wait }
-import ./steps { charge, entries, next_morning, open_number_2, sail }
+import ./steps { charge, entries, idle_days, next_morning, open_number_2, sail }
 
 with test_tabs
 
@@ -70,10 +70,6 @@ test "agreeing to end Monday doesn't end the Tuesday that another tab has reache
 
 // All that a player can leave half done to a week.
 type Errand = passage | question | guess
-
-fn idle_days(count: Int) -> List<Move> {
-  List.filled_by(2 * count, i => if i % 2 == 0 { Move.dock } else { Move.sleep })
-}
 
 test "nothing that's begun in one week is finished in the week that another tab has saved" {
   set_time_limit(120s)

@@ -18,6 +18,10 @@ pub fn open_number_2(moves: List<Move> = [], has_motion: Bool = false) -> Browse
   tab
 }
 
+pub fn idle_days(count: Int) -> List<Move> {
+  List.filled_by(2 * count, i => if i % 2 == 0 { Move.dock } else { Move.sleep })
+}
+
 pub fn sail(tab: BrowserTab, place: Str) { tab.click("Sail to the {place}") }
 
 pub fn end_day(tab: BrowserTab) {

@@ -1,6 +1,6 @@
 import test_tabs { BrowserTab, css }
 import ../rules/voyage { Move }
-import ../steps { charge, open_number_2 }
+import ../steps { charge, idle_days, open_number_2 }
 
 with test_tabs
 
@@ -58,6 +58,22 @@ test "the retelling shows what each find did, and the ending that they add up to
   expect tab.has_text(css("#afterward .truth"), "Robin went ahead to Halifax")
   expect tab.texts(css("mark"))
     == ["It drew them closer.", "It drew them closer.", "It pushed them apart."]
+}
+
+test "the last screen tells Sunday's deeds and finds, and then the scene that leads to the ending" {
+  tab = open_number_2(
+    moves: idle_days(6) + [Move.sail(:plant), :handle(:push, :house_key), :dock, :sleep]
+  )
+  for step in ["A move", "Old Stripes", "Look up"] { tab.click(step) }
+  told = tab.texts(css("#sunday .truth, #afterward .truth"))
+  beginnings = [
+    "The robot left the key",
+    "Robin came across the key",
+    "The van came",
+    "When the van",
+  ]
+  expect told.size == beginnings.size
+  for i, beginning in beginnings { expect told[i].starts_with(beginning) }
 }
 
 test "the week can be lived again from the start" {

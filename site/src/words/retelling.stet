@@ -28,8 +28,8 @@ pub fn passages(week: Voyage, day: Day) -> List<Passage> {
   claim if day == :sunday { result.last() == scene(week, day) }
   claim if day != :sunday { result.first() == scene(week, day) }
 
-  var told: List<Passage> = [scene(week, day)]
-  told.append(week.journal.on(day).filter_map(entry => event(week, entry)))
+  var told = week.journal.on(day).filter_map(entry => event(week, entry))
+  if day == :sunday { told.push(scene(week, day)) } else { told.insert(0, scene(week, day)) }
   told
 }
 
