@@ -264,3 +264,33 @@ test "at No. 17, the ring is found before the taxi is waiting" {
   ])
   expect ending(week).title == "Over the Edge"
 }
+
+fn fate_of(week: Voyage, find: Find) -> Text {
+  item = week.floor.items.first_where(lost => lost.thread.find == find) else panic("it isn't lost")
+  fate(week.home, item)
+}
+
+test "at No. 17, nobody is on the sofa while the ring lies beside it" {
+  var week = Voyage(Household(17))
+  play_all(edit week, [:sail(:rug), :handle(:keep, :wedding_ring)])
+  idle_until(edit week, :wednesday)
+  play_all(edit week, [:sail(:sofa), :handle(:push, :wedding_ring)])
+  idle_to_the_end(edit week)
+  expect not plain_words(week, :tuesday)[0].contains("took to")
+  later = Day.all[2..].flat_map(day => plain_words(week, day)) + [ending(week).plain]
+  expect later.filter(line => line.contains("sofa"))
+    == ["The robot left the wedding ring out on the floor, by the sofa."]
+  expect fate_of(week, :wedding_ring)
+    .starts_with("It was left by the sofa, and nobody came by afterward that week.")
+}
+
+test "at No. 4, the key lies by a sofa that was measured the day before" {
+  var week = Voyage(Household(4))
+  play_all(edit week, [:sail(:dining_table), :handle(:keep, :house_key), :dock, :sleep])
+  play_all(edit week, [:sail(:sofa), :handle(:push, :house_key)])
+  idle_to_the_end(edit week)
+  expect plain_words(week, :monday)[0].starts_with("Sasha measured the sofa")
+  expect fate_of(week, :house_key)
+    == "It was left by the sofa, and nobody came by afterward that week. A locksmith in Dunedin had "
+      + "to let Sasha into the new house."
+}
