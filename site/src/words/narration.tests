@@ -4,9 +4,10 @@ import ../rules/geography { Day, Room }
 import ../rules/household { HouseNumber, Household }
 import ../rules/journal { Note }
 import ../rules/senses { Sense, Source, can_sense }
-import ../rules/story { Scene, Sign, Story, felt }
+import ../rules/story { Sign, felt }
 import ../rules/voyage { Voyage }
 import ../stories/catalog { Situation }
+import ../stories/proofreading { every_scene, words_in }
 import ../stories/trifles
 import ./retelling
 
@@ -36,10 +37,6 @@ fn expect_robot_voice(line: Str) {
     expect not word.has('$')
     starts_sentence = word.ends_with(".") or word.ends_with("!") or word.ends_with("?")
   }
-}
-
-fn every_scene(tale: Story) -> List<Scene> {
-  Day.all.flat_map(day => [tale.scene(day, 0), tale.scene(day, 10)])
 }
 
 test "all that a story gives the robot to say is in its own voice" {
@@ -106,12 +103,6 @@ test "no sentence of a story has a word for what its sense can't reach" {
   }
 
   expect overreaching == []
-}
-
-fn words_in(line: Str) -> List<Text> {
-  var bare = line.lower_ascii()
-  for mark in [".", ",", "!", "?", ":"] { bare = bare.replace(mark, "") }
-  bare.words().list().map(word => Text(word))
 }
 
 test "so is the journal of any week" (number: HouseNumber, seed: u8) {

@@ -4,6 +4,7 @@ import ../rules/fixtures { idle_to_the_end, idle_until, play_all, random_week, t
 import ../rules/floor { Spot }
 import ../rules/household { HouseNumber, last_house }
 import ../rules/story { Role }
+import ../stories/catalog { Situation }
 
 test "a day is retold with its scene, the robot's deeds and what came of them" {
   var week = tidy_voyage(:quarrel)
@@ -293,4 +294,25 @@ test "at No. 4, the key lies by a sofa that was measured the day before" {
   expect fate_of(week, :house_key)
     == "It was left by the sofa, and nobody came by afterward that week. A locksmith in Dunedin had "
       + "to let Sasha into the new house."
+}
+
+test "Lost property says that nobody came only of the days when nobody did" {
+  (situation, left_on) = (each(Situation.all), each(Day.all))
+  for place in Place.all.filter(place => place.stands_on(left_on)) {
+    var week = tidy_voyage(situation)
+    find = week.floor.items[0].thread.find
+    play_all(edit week, [:sail(:shoes), :handle(:keep, find)])
+    idle_until(edit week, left_on)
+    if place != week.robot_at { play_all(edit week, [:sail(place)]) }
+    play_all(edit week, [:handle(:push, find)])
+    idle_to_the_end(edit week)
+
+    told = fate_of(week, find)
+    first_day = if told.contains("afterward") { left_on } else { Day.monday }
+    visits = Day.all[Int(first_day)..].filter(day => {
+      Role.all.any(role => week.home.passes(role, place, week.scene_on(day)))
+    })
+
+    expect (told, visits.is_empty()) == (told, told.contains("nobody"))
+  }
 }
