@@ -43,7 +43,7 @@ const breakfast = Scene {
 const exile = Scene {
   place: :sofa,
   company: :alone(:lead),
-  plain: "$A took to sleeping on the sofa, which was a foot too short.",
+  plain: "$A tried to sleep on the sofa, which was a foot too short, and gave up by midnight.",
   signs: [
     felt("Something vast keeps turning over, and cannot get comfortable."),
     heard("Springs groan. So does something else."),
@@ -58,7 +58,7 @@ const exile = Scene {
 const packing = Scene {
   place: :boxes,
   company: :alone(:partner),
-  plain: "$B brought boxes home from the supermarket and began to pack, as loudly as possible.",
+  plain: "$B brought boxes home from the supermarket and filled them, as loudly as possible.",
   signs: [
     felt("Upheaval! New land is rising where I charted open floor."),
     heard("Something screeches, long and sticky, and is bitten off."),
@@ -72,7 +72,7 @@ const packing = Scene {
 const tea = Scene {
   place: :fridge,
   company: :together,
-  plain: "They both wanted the milk at once. $B made two teas out of habit, and let it stand.",
+  plain: "They both wanted the milk at once. $B made two teas without thinking, and let it stand.",
   signs: [
     felt("Two treads have met, and neither has fled."),
     heard("A small bell is stirred. After a long pause, so is another."),
@@ -284,7 +284,7 @@ const bleak = Ending {
   title: "Over the Edge",
   plain: """
     Neither of them could think what to say, so $B got into the taxi. A friend came for the boxes.
-    $A still sleeps on the sofa, and runs the robot more often than the floor needs.
+    $A keeps to one side of the bed, and runs the robot more often than the floor needs.
     """,
   heroic: """
     $B stepped off {Place.doormat.grand}, and has not been felt since. I always said that it was

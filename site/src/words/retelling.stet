@@ -49,7 +49,7 @@ pub fn fate(home: Household, item: Item) -> Text {
       return "{home.person(discovery.finder).name} found it on {discovery.day.title}."
     :not_yet_lost => return "It hasn't been lost."
     :hidden(place) => "It stayed {place.nook} {place.plain}."
-    :in_view(place) => "It lay by {place.plain}, where nobody went."
+    :in_view(place) => "It was left by {place.plain}, and nobody came by afterward that week."
     :in_hold => "The robot still has it."
     :in_bin => "It's still in the robot's bin."
     :thrown_out => "It went out with the trash."

@@ -23,7 +23,7 @@ test "a day is retold with its scene, the robot's deeds and what came of them" {
   expect ending(week).title == "The Armistice"
   expect fate(week.home, week.floor.items[0]) == "Ben found it on Monday."
   expect fate(week.home, week.floor.items[1])
-    == "It lay by the spare shoes, where nobody went. Nobody trod on it."
+    == "It was left by the spare shoes, and nobody came by afterward that week. Nobody trod on it."
   expect fate(week.home, week.floor.items[2]).starts_with("It stayed among the spare shoes. Ann")
 }
 
