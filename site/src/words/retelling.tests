@@ -296,6 +296,35 @@ test "at No. 4, the key lies by a sofa that was measured the day before" {
       + "to let Sasha into the new house."
 }
 
+test "nobody is said to handle a place while a thing lies there unseen" {
+  (situation, place, giveaway) = each(
+    (Situation.move, Place.boxes, "carried the boxes"),
+    (Situation.baby, Place.fridge, "whole kitchen"),
+  )
+  var week = tidy_voyage(situation)
+  find = week.floor.items[0].thread.find
+  play_all(edit week, [:sail(:shoes), :handle(:keep, find)])
+  idle_until(edit week, :thursday)
+  play_all(edit week, [:sail(place), :handle(:push, find)])
+  idle_to_the_end(edit week)
+  expect fate_of(week, find).contains("nobody came by")
+  later = Day.all[3..].flat_map(day => plain_words(week, day))
+  expect later.filter(line => line.contains(giveaway)) == []
+}
+
+test "at No. 2, nobody packs a box while the button lies beside them" {
+  var week = Voyage(Household(2))
+  play_all(edit week, [:sail(:rug), :handle(:keep, :button)])
+  idle_until(edit week, :thursday)
+  play_all(edit week, [:sail(:boxes), :handle(:push, :button), :dock, :sleep])
+  play_all(edit week, [:sail(:fridge), :handle(:keep, :photo_strip), :sail(:rug)])
+  play_all(edit week, [:handle(:push, :photo_strip)])
+  idle_to_the_end(edit week)
+  expect fate_of(week, :button).contains("nobody came by")
+  expect fate_of(week, :photo_strip) == "Robin found it on Friday."
+  expect plain_words(week, :friday).filter(line => line.contains("box")) == []
+}
+
 test "Lost property says that nobody came only of the days when nobody did" {
   (situation, left_on) = (each(Situation.all), each(Day.all))
   for place in Place.all.filter(place => place.stands_on(left_on)) {
