@@ -75,3 +75,21 @@ test "the plain story gives nobody a habit at a place that may be off their roun
 
   expect lines.flat_map(line => phrases_in(line, phrases_of_habit)) == []
 }
+
+const phrases_of_everywhere: List<Text> = ["whole", "everywhere", "all over", "every room"]
+
+// Otherwise they'd walk past a thing that lay in view there. An ending may, since the week is over.
+test "during the week, the plain story takes people off the common ground only to the day's scene" {
+  var strays = List<Text>()
+  for tale in Situation.all.map(situation => situation.story()) {
+    for scene in every_scene(tale) {
+      is_elsewhere = byways_in(scene.plain).any(place => place != scene.place)
+      is_everywhere = not phrases_in(scene.plain, phrases_of_everywhere).is_empty()
+      if is_elsewhere or is_everywhere { strays.push(scene.plain) }
+    }
+
+    strays.append(lines_for_any_day(tale).filter(line => not byways_in(line).is_empty()))
+  }
+
+  expect strays == []
+}
