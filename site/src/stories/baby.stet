@@ -127,7 +127,7 @@ const foot_bath = Scene {
 const scrubbing = Scene {
   place: :dining_table,
   company: :alone(:lead),
-  plain: "$B hid at the office. $A scrubbed the whole kitchen, and timed some twinges alone.",
+  plain: "$B hid at the office. $A scrubbed around the kitchen table, and timed some twinges alone.",
   signs: [
     felt("Scrubbing, which stops dead now and then, and starts again."),
     heard("A sharp breath, and then counting."),

@@ -134,13 +134,13 @@ const last_look = Scene {
 const loading = Scene {
   place: :doormat,
   company: :together,
-  plain: "The van came. They carried the boxes down, one at a time.",
+  plain: "The van came. They started with the bags by the door, and carried them down one at a time.",
   signs: [
     felt("Heavy steps go out of the world, and light ones come back. Over and over."),
     heard("Far below, some enormous cousin of mine is beeping as it backs up."),
     seen(8, """
-      The giants are dragging {Place.boxes.grand} over the edge, peak by peak. They seem to mean
-      to take the whole world with them.
+      The giants are dragging great bundles over the edge, and I fear that {Place.boxes.grand}
+      will be next. They seem to mean to take the whole world with them.
       """),
     seen(100, "two sets of keys, in an envelope for the landlord"),
   ],
@@ -170,7 +170,7 @@ const seed_packet = Thread {
   lost_on: :tuesday,
   look: "It is flat and painted with flowers, and a tiny multitude whispers inside it.",
   if_owner_sees: Telling {
-    plain: "It had been meant for $B, but now it looked like a bribe. $A packed it.",
+    plain: "It had been meant for $B, but now it looked like a bribe. $A put it away.",
     heroic: "Two steps toward the other giant, and then three steps away.",
   },
   if_other_sees: Telling {
@@ -208,7 +208,7 @@ const photo_strip = Thread {
     heroic: "The whole giant sank to the floor. In time the other came and sank beside it.",
   },
   if_other_sees: Telling {
-    plain: "$A was in a hurry, and dropped it in a box marked MISC.",
+    plain: "$A was in a hurry, and dropped it in a bag marked MISC.",
     heroic: "It was the briefest of halts. The tread hurried on.",
   },
   if_unseen: "$B went on looking for the picture of their first date until the van came.",

@@ -215,7 +215,7 @@ const pebble = Thread {
     heroic: "It marched straight to the other tread. There was no stamping at all.",
   },
   if_other_sees: Telling {
-    plain: "$B took it for an ordinary stone, and dropped it in the plant pot.",
+    plain: "$B took it for an ordinary stone, and tossed it into the street.",
     heroic: "It was the briefest of halts. The tread hurried on.",
   },
   if_unseen: "$A had carried it since the day they met, and took its loss as a sign.",

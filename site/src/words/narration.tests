@@ -184,7 +184,6 @@ test "no place is described by something that a scene has put an end to" {
   (news, gone) = each(
     ("has stopped", "hum hums sings note drone drones"),
     ("Daylight has touched", "sun dark darkness gloom blind bumping"),
-    ("dragging the Cardboard Mountains", "immovable eternal forever"),
   )
   scenes = Situation.all.flat_map(situation => every_scene(situation.story()))
   changed =
