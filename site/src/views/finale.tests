@@ -1,6 +1,6 @@
 import test_tabs { BrowserTab, css }
 import ../rules/voyage { Move }
-import ../steps { charge, idle_days, open_number_2 }
+import ../steps { charge, idle_days, next_morning, open_number_2, sail }
 
 with test_tabs
 
@@ -74,6 +74,19 @@ test "the last screen tells Sunday's deeds and finds, and then the scene that le
   ]
   expect told.size == beginnings.size
   for i, beginning in beginnings { expect told[i].starts_with(beginning) }
+}
+
+test "at No. 2, the bed is whole in the pictures, in Friday's scene and in Lost property" {
+  tab = open_number_2(moves: idle_days(5))
+  sail(tab, "Endless Night")
+  expect tab.name_of(css("figure")) == "The Endless Night, with the Rattling Purse"
+  expect tab.texts(css(".underfoot h3")) == ["The Rattling Purse hidden"]
+  for _ in 0..2 { next_morning(tab) }
+  for step in ["A move", "Old Stripes", "Look up"] { tab.click(step) }
+  expect tab.texts(css("h2")) == ["The Echoing Sea"]
+  expect tab.has_text(css(".glossary"), "It stayed under the bed.")
+  friday = tab.texts(css("#friday .truth"))[0]
+  expect not friday.contains("apart") and friday.contains("The bed was left standing")
 }
 
 test "the week can be lived again from the start" {
