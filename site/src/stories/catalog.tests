@@ -93,3 +93,22 @@ test "during the week, the plain story takes people off the common ground only t
 
   expect strays == []
 }
+
+const phrases_of_ruin: List<Text> = [
+  "apart", "dismantled", "in pieces", "empty", "bare", "sold", "rolled up", "threw out",
+]
+
+const verbs_of_removal: List<Text> = ["took", "carried", "dragged", "moved", "loaded", "removed"]
+
+// Each place has one picture for the whole week, and things stay hidden there.
+test "during the week, the plain story leaves every place standing" {
+  nouns = Place.all.flat_map(place => words_in(nouns_for(place)))
+  removals = verbs_of_removal.flat_map(verb => nouns.map(noun => "{verb} the {noun}"))
+  var lines = List<Text>()
+  for tale in Situation.all.map(situation => situation.story()) {
+    lines.append(every_scene(tale).map(scene => scene.plain))
+    lines.append(lines_for_any_day(tale).filter(line => not phrases_in(line, nouns).is_empty()))
+  }
+
+  expect lines.flat_map(line => phrases_in(line, phrases_of_ruin + removals)) == []
+}
