@@ -10,7 +10,7 @@ pub const tale = Story {
     :fixed(sorting),
     :fixed(packing),
     :fork(2, picnic, separate_suppers),
-    :fixed(dismantling),
+    :fixed(unshelving),
     :fork(4, last_dance, last_look),
     :fixed(loading),
   ],
@@ -92,16 +92,19 @@ const separate_suppers = Scene {
   ],
 }
 
-const dismantling = Scene {
+const unshelving = Scene {
   place: :bed,
   company: :at_odds,
-  plain: "They took the bed apart, and disagreed about who had been holding the bag of screws.",
+  plain: """
+    They took down the shelves over the bed, and disagreed about who had been holding the bag of
+    screws. The bed was left standing, for their last two nights.
+    """,
   signs: [
     felt("Timbers are falling."),
     heard("Two thunders at once, each explaining something."),
     seen(4, """
-      Beams that have always held up the dark lie in a row, tied in a bundle. Daylight has
-      touched dust that never knew it.
+      Beams have come down from the sky, and lie in a row, tied in a bundle. Beside them, the
+      dark stands firm on its four posts.
       """),
     seen(90, "the bag of screws, on the windowsill"),
   ],
@@ -110,7 +113,7 @@ const dismantling = Scene {
 const last_dance = Scene {
   place: :rug,
   company: :together,
-  plain: "Friends came to say goodbye. When they'd gone, $A and $B danced in the empty room.",
+  plain: "Friends came to say goodbye. When they'd gone, $A and $B danced on the rug.",
   signs: [
     felt("A whole herd of strange giants has come, and gone again."),
     heard("Music, and behind it an echo. There was never an echo here."),

@@ -181,10 +181,7 @@ test "nor does it rule out a giant whose tread it will feel at dusk" {
 
 // A place is described in the same words in any story, on whichever day it's first visited.
 test "no place is described by something that a scene has put an end to" {
-  (news, gone) = each(
-    ("has stopped", "hum hums sings note drone drones"),
-    ("Daylight has touched", "sun dark darkness gloom blind bumping"),
-  )
+  (news, gone) = ("has stopped", "hum hums sings note drone drones")
   scenes = Situation.all.flat_map(situation => every_scene(situation.story()))
   changed =
     scenes.filter(scene => scene.signs.any(sign => with_giants(sign.text, cast).contains(news)))
