@@ -191,6 +191,14 @@ test "no place is described by something that a scene has put an end to" {
   }
 }
 
+test "at No. 2, the robot has no memories of the dunes that it has just discovered" {
+  var week = Voyage(Household(2))
+  play_all(edit week, [:sail(:laundry)])
+  told = todays_words(week)
+  expect told.contains("I discovered the Shifting Dunes.")
+  expect not told.contains("before") and not told.contains("twice")
+}
+
 fn todays_words(week: Voyage) -> Text {
   week.journal.on(week.day).map(entry => narrate(entry, week.home.cast)).join(" ")
 }
