@@ -7,7 +7,7 @@ import ../rules/senses { Sense, Source, can_sense }
 import ../rules/story { Sign, felt }
 import ../rules/voyage { Voyage }
 import ../stories/catalog { Situation }
-import ../stories/proofreading { every_scene, words_in }
+import ../stories/proofreading { every_scene, phrases_in, words_in }
 import ../stories/trifles
 import ./retelling
 
@@ -197,6 +197,23 @@ test "at No. 2, the robot has no memories of the dunes that it has just discover
   told = todays_words(week)
   expect told.contains("I discovered the Shifting Dunes.")
   expect not told.contains("before") and not told.contains("twice")
+}
+
+const phrases_of_memory: List<Text> = [
+  "here before", "always", "already", "used to", "last time", "i last", "i remember", "was never",
+  "never twice", "than they were", "than it was", "than when", "my charts",
+]
+
+// The robot starts at its dock. It may come anywhere else for the first time on any day.
+test "nothing that the robot may write on its first visit to a place recalls an earlier one" {
+  places = Place.all.filter(place => place != :dock)
+  var lines = places.map(place => Text(lore.first_sight(place)))
+  for scene in Situation.all.flat_map(situation => every_scene(situation.story())) {
+    sensed = scene.signs.filter(sign => can_sense(scene.place, scene.source_of(sign)))
+    lines.append(sensed.map(sign => sign.text))
+  }
+
+  expect lines.flat_map(line => phrases_in(line, phrases_of_memory)) == []
 }
 
 fn todays_words(week: Voyage) -> Text {
