@@ -45,7 +45,7 @@ const washing = Scene {
     felt("Soft things are landing, one after another."),
     heard("A sniff, from a great height. Then another."),
     smelled("""
-      The sands are finer than they were, and smell of a new, mild soap. $B stands over them. One
+      The sands are wonderfully fine, and smell of the mildest soap. $B stands over them. One
       drop of rain falls. It is warm, and it is salt.
       """),
     seen(120, "a sock that just fitted over a thumb"),
@@ -90,8 +90,8 @@ const sleepless = Scene {
     felt("Something vast keeps turning over, and cannot get comfortable."),
     heard("One giant is murmuring, though there is no other near to hear it."),
     seen(8, """
-      The roof sags lower than my charts allow. Over its edge hangs an ankle of $A, which is
-      wider than when I last surveyed it.
+      The roof sags so low that I must creep. Over its edge hangs an ankle of $A, which has
+      swollen like a sail.
       """),
     seen(50, "a phone, with forty searches that began “is it normal”"),
   ],
@@ -131,7 +131,7 @@ const scrubbing = Scene {
   signs: [
     felt("Scrubbing, which stops dead now and then, and starts again."),
     heard("A sharp breath, and then counting."),
-    smelled("Lemons! $A has cleaned my floor, which I had already cleaned. I try not to be hurt."),
+    smelled("Lemons! $A is cleaning my floor, as if I did not exist. I try not to be hurt."),
     seen(75, "a column of times, twenty minutes apart"),
   ],
 }

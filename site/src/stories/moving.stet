@@ -116,7 +116,7 @@ const last_dance = Scene {
   plain: "Friends came to say goodbye. When they'd gone, $A and $B danced on the rug.",
   signs: [
     felt("A whole herd of strange giants has come, and gone again."),
-    heard("Music, and behind it an echo. There was never an echo here."),
+    heard("Music, and behind it an echo. The world is growing hollow."),
     seen(3, "Four feet go slowly round and round, and clean nothing. I know the pattern well."),
     seen(180, "a banner that said GOOD LUCK, BOTH OF YOU"),
   ],
@@ -128,7 +128,7 @@ const last_look = Scene {
   plain: "$A went to the goodbye drinks alone. $B stayed in, and painted over the picture marks.",
   signs: [
     felt("One tread creeps along the wall, and no other keeps it company."),
-    heard("A sigh, and behind it an echo. There was never an echo here."),
+    heard("A sigh, and behind it an echo. The world is growing hollow."),
     smelled("White rain has fallen around $B, and it reeks. It is the very color of the walls."),
     seen(70, "a label on the plant, which said FREE TO A GOOD HOME"),
   ],

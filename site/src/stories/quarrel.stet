@@ -33,7 +33,7 @@ const breakfast = Scene {
     felt("A scrape, a stamp, and something bursting."),
     heard("Two thunders at once, and neither will wait for the other."),
     seen(3, """
-      The giants' toes have always mingled here. Today they point apart, and a hot brown lake
+      The giants' toes are near enough to mingle. Yet they point apart, and a hot brown lake
       is spreading between them.
       """),
     seen(75, "a bank statement, with one line underlined twice"),
@@ -48,7 +48,7 @@ const exile = Scene {
     felt("Something vast keeps turning over, and cannot get comfortable."),
     heard("Springs groan. So does something else."),
     seen(8, """
-      The roof sags lower than my charts allow. Over its edge, like a stalactite, hangs the left
+      The roof sags so low that I must creep. Over its edge, like a stalactite, hangs the left
       foot of $A.
       """),
     seen(50, "a message to $B, typed and deleted nine times"),

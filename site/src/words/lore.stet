@@ -22,7 +22,7 @@ pub table first_sight(place: Place) -> Str {
   :dining_table => "They rise beyond all knowing, and hold up the place that crumbs come from."
   :fridge       => "It is sheer and white, and feeds from the wall, as I do. We understand each other."
   :bed          => "The dust lies deeper here than anywhere, and has been asleep since the world began."
-  :laundry      => "They are never twice the same shape. I have been buried here before."
+  :laundry      => "They slide and slump as I watch. A careless sailor could be buried here."
   :bath         => "It stands asleep on four clawed feet. Now and then its bowels gurgle."
   :desk         => "They lie knotted in the gloom, each with its fangs in the wall. I went gently."
   :boxes        => "They are brown, and perfectly square. My old charts are lies."
