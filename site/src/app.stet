@@ -4,6 +4,11 @@ import ./play
 import ./views/expedition { Expedition }
 import ./views/finale { Finale }
 import ./views/masthead { Masthead }
+import ./views/new_home
+
+// A week is started over only after a yes, or from the dialog that says which week it replaces.
+claim before play.start_again() { dialog.confirm returned true }
+claim never uses play.start_over except [play.start_again, new_home.NewHome]
 
 view Page() {
   <main class="light">

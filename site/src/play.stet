@@ -68,6 +68,8 @@ pub fn start_over(number: HouseNumber) {
   @saved.set(Record { house: number })
 }
 
+pub fn start_again() { start_over(@house) }
+
 // A household that's going through something other than this one is.
 pub fn suggest_house() -> HouseNumber {
   loop {

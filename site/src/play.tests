@@ -69,7 +69,7 @@ test "agreeing to end Monday doesn't end the Tuesday that another tab has reache
 }
 
 // All that a player can leave half done to a week.
-type Errand = passage | question | guess
+type Errand = passage | question | guess | replay
 
 test "nothing that's begun in one week is finished in the week that another tab has saved" {
   set_time_limit(120s)
@@ -79,17 +79,21 @@ test "nothing that's begun in one week is finished in the week that another tab 
     Record { house: 2, moves: idle_days(3) },
     Record { house: 1 },
     Record { house: 1, moves: idle_days(7) },
+    Record { house: 1, moves: idle_days(7), guess: Theory { situation: :baby, lead: :slippers } },
   )
-  moves = idle_days(if errand == :guess { 7 } else { 0 })
+  moves = idle_days(if errand is :guess | :replay { 7 } else { 0 })
   tab = open_number_2(moves: moves, has_motion: errand == :passage)
   match errand {
     :passage => sail(tab, "Four Pillars")
     :question => tab.click("End the day")
     :guess => for answer in ["A move", "Old Stripes"] { tab.click(answer) }
+    :replay => for step in ["A move", "Old Stripes", "Look up", "Live this week again"] {
+      tab.click(step)
+    }
   }
 
   tab.store(:local, "voyage", json.encode(newer))
-  for last_step in ["Stay in port", "Look up"] {
+  for last_step in ["Stay in port", "Look up", "Start again"] {
     if tab.is_visible(last_step) and not tab.is_disabled(last_step) { tab.click(last_step) }
   }
 
@@ -100,6 +104,7 @@ test "nothing that's begun in one week is finished in the week that another tab 
 test "moving house needs a real number, and can be called off" {
   tab = open_number_2(moves: [:sail(:sofa)])
   tab.click("No. 2: change household")
+  expect tab.has_text(css("dialog"), "This replaces your week at No. 2.")
   for wrong in ["", "0", "10000", "six"] {
     tab.type(number_field, wrong)
     tab.press("enter")

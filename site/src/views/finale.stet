@@ -1,4 +1,5 @@
 // The last screen, where the truth comes out.
+import widgets/dialog
 import ../play
 import ../rules/geography { Day }
 import ../rules/theory { Theory }
@@ -40,11 +41,31 @@ pub view Finale(guess: Theory) {
     </section>
     <footer>
       <p>"This is one of three ways that the week could have ended."</p>
-      <button on.click={play.start_over(play.house)}>"Live this week again"</button>
+      <button on.click={live_again()}>"Live this week again"</button>
       <button class="primary" on.click={@is_moving = true}>"Try another household"</button>
     </footer>
   </article>
   if @is_moving { <NewHome on.close={@is_moving = false}/> }
+}
+
+action live_again() {
+  skip if running
+
+  is_agreed = await dialog.confirm(
+    "Live this week again?",
+    detail: "The finished story will be replaced by a new Monday at No. {play.house}.",
+    accept: "Start again",
+    decline: "Keep the story",
+    is_destructive: true,
+  )
+  if is_agreed { play.start_again() }
+}
+
+// The question is about one story, so it goes if another tab saves a different week.
+task withdraw_question {
+  restart on play.so_far
+
+  live_again.stop()
 }
 
 fn verdict(guess: Theory) -> Text {

@@ -1,4 +1,6 @@
+import json
 import test_tabs { BrowserTab, css }
+import ../rules/record { Record }
 import ../rules/voyage { Move }
 import ../steps { charge, idle_days, next_morning, open_number_2, sail }
 
@@ -94,9 +96,23 @@ test "the week can be lived again from the start" {
   tab.resize(360, 740)
   expect not tab.overflows_horizontally(css("html"))
   tab.click("Live this week again")
+  tab.click("Start again")
   expect tab.bounding_box(css(".chart")).y > 0.0
   expect charge(tab) == "Charge: 6 of 6" and tab.texts(css(".pages h2")) == ["The First Day"]
   expect tab.is_visible("No. 2: change household")
+  expect tab.stored(:local, "voyage") == json.encode(Record { house: 2 })
+}
+
+test "living the week again asks first, and declining changes nothing" {
+  tab = answer("A move", "Old Stripes")
+  (story, save) = (tab.texts(css("article")), tab.stored(:local, "voyage"))
+  tab.click("Live this week again")
+  expect tab.has_text(css("dialog"), "The finished story will be replaced")
+  expect tab.stored(:local, "voyage") == save
+  if each(true, false) { tab.click("Keep the story") } else { tab.press("escape") }
+  expect tab.count(css("dialog")) == 0 and tab.texts(css("article")) == story
+  tab.reload()
+  expect tab.texts(css("article")) == story and tab.stored(:local, "voyage") == save
 }
 
 test "the divider uncovers the floor plan" {
