@@ -39,6 +39,8 @@ main {
   background: none;
 }
 
+main > .alert { margin: 0 }
+
 .sheet { border-radius: var(--radius); color: var(--ink); background: var(--paper); box-shadow: var(--lift) }
 
 @media (height < 760px) and (width >= 900px) {

@@ -13,6 +13,12 @@ claim never uses play.start_over except [play.start_again, new_home.NewHome]
 view Page() {
   <main class="light">
     <Masthead/>
+    if play.is_save_unreadable {
+      <p class="alert warning" role="alert">
+        "Your saved week can't be read, so it isn't the one shown here. Your first move will "
+        "replace it, and so will changing household."
+      </p>
+    }
     if play.guess is some(guess) { <Finale guess={guess}/> } else { <Expedition/> }
     <dialog.ConfirmDialog/>
     <tooltips.Tooltips/>

@@ -13,6 +13,7 @@ var first_house = random_house()
 live saved = storage.slot("voyage", Record { house: @first_house })
 
 pub live so_far = @saved.value
+pub live is_save_unreadable = @saved.is_unreadable
 pub live house = @saved.value.house
 pub live has_begun = not @saved.value.moves.is_empty()
 pub live week = @saved.value.replay()

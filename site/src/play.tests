@@ -139,10 +139,58 @@ test "a save can't cheat" {
   expect charge(tab) == "Charge: 6 of 6" and tab.count(css(".find")) == 0
 }
 
-test "a damaged save gives a new week, and isn't written over just by looking" {
+const damaged = `{"house":-4}`
+
+fn open_with_save(text: Str) -> BrowserTab {
   tab = open_blank_tab()
-  tab.store(:local, "voyage", `{"house":-4}`)
+  tab.store(:local, "voyage", text)
+  tab.set_reduced_motion(true)
   tab.visit("/")
+  tab
+}
+
+fn warnings(tab: BrowserTab) -> List<Text> { tab.texts(css("main > [role=alert]")) }
+
+test "a damaged save gives a new week and says so, and isn't written over just by looking" {
+  text = each(damaged, "", "null", `{"house":2,"moves":["fly"]}`)
+  tab = open_with_save(text)
   expect charge(tab) == "Charge: 6 of 6"
-  expect tab.stored(:local, "voyage") == `{"house":-4}`
+  expect tab.stored(:local, "voyage") == text
+  for step in ["End the day", "Keep exploring", "How to play", "Set sail"] { tab.click(step) }
+  tab.reload()
+  expect tab.stored(:local, "voyage") == text
+  expect warnings(tab) == [
+    "Your saved week can't be read, so it isn't the one shown here. Your first move will replace "
+      + "it, and so will changing household.",
+  ]
+}
+
+test "the message goes once a new week is saved, and a reload shows that week" {
+  tab = open_with_save(damaged)
+  expect warnings(tab).size == 1
+  if each(true, false) {
+    sail(tab, "Four Pillars")
+  } else {
+    tab.click(css(".tools button:last-child"))
+    tab.click("Move in")
+  }
+
+  expect warnings(tab) == []
+  shown = tab.texts(css("main"))
+  tab.reload()
+  expect tab.texts(css("main")) == shown
+}
+
+test "the message stays if the new week can't be saved" {
+  tab = open_with_save(damaged)
+  tab.set_storage_full(true)
+  sail(tab, "Four Pillars")
+  expect warnings(tab).size == 1 and tab.stored(:local, "voyage") == damaged
+}
+
+test "a first visit has no message about the save" {
+  tab = open_tab("/")
+  expect warnings(tab) == []
+  tab.reload()
+  expect warnings(tab) == []
 }
