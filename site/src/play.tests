@@ -194,3 +194,11 @@ test "a first visit has no message about the save" {
   tab.reload()
   expect warnings(tab) == []
 }
+
+test "a passage that began before the message doesn't replace the save that it warns of" {
+  tab = open_number_2(has_motion: true)
+  sail(tab, "Four Pillars")
+  tab.store(:local, "voyage", damaged)
+  wait(3s)
+  expect warnings(tab).size == 1 and tab.stored(:local, "voyage") == damaged
+}
