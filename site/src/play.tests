@@ -5,6 +5,7 @@ import ./steps { charge, entries, idle_days, next_morning, open_number_2, sail }
 with test_tabs
 
 const number_field = "House number, from 1 to 9999"
+const damaged = `{"house":-4}`
 
 test "a reload keeps the week" {
   tab = open_number_2()
@@ -81,6 +82,16 @@ test "nothing that's begun in one week is finished in the week that another tab 
     Record { house: 1, moves: idle_days(7) },
     Record { house: 1, moves: idle_days(7), guess: Theory { situation: :baby, lead: :slippers } },
   )
+  expect_kept_despite(errand, json.encode(newer))
+}
+
+// A guess is handed in with the message in plain sight, so that counts as a first move.
+test "nor does it replace a save that has become unreadable since" {
+  set_time_limit(120s)
+  expect_kept_despite(each(Errand.all.filter(errand => errand != :guess)), damaged)
+}
+
+fn expect_kept_despite(errand: Errand, newer_save: Str) {
   moves = idle_days(if errand is :guess | :replay { 7 } else { 0 })
   tab = open_number_2(moves: moves, has_motion: errand == :passage)
   match errand {
@@ -92,13 +103,13 @@ test "nothing that's begun in one week is finished in the week that another tab 
     }
   }
 
-  tab.store(:local, "voyage", json.encode(newer))
+  tab.store(:local, "voyage", newer_save)
   for last_step in ["Stay in port", "Look up", "Start again"] {
     if tab.is_visible(last_step) and not tab.is_disabled(last_step) { tab.click(last_step) }
   }
 
   wait(3s)
-  expect tab.stored(:local, "voyage") == json.encode(newer)
+  expect tab.stored(:local, "voyage") == newer_save
 }
 
 test "moving house needs a real number, and can be called off" {
@@ -138,8 +149,6 @@ test "a save can't cheat" {
   tab = open_number_2(moves: [:handle(:keep, :house_key), :sail(:boxes), :sleep])
   expect charge(tab) == "Charge: 6 of 6" and tab.count(css(".find")) == 0
 }
-
-const damaged = `{"house":-4}`
 
 fn open_with_save(text: Str) -> BrowserTab {
   tab = open_blank_tab()
