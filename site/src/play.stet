@@ -12,7 +12,8 @@ const chart_units_per_ms = 0.8
 var first_house = random_house()
 live saved = storage.slot("voyage", Record { house: @first_house })
 
-pub live so_far = @saved.value
+// If the save turns unreadable, its value stays as it was, so it takes both to notice every change.
+pub live so_far = (@saved.value, @saved.is_unreadable)
 pub live is_save_unreadable = @saved.is_unreadable
 pub live house = @saved.value.house
 pub live has_begun = not @saved.value.moves.is_empty()
@@ -43,7 +44,7 @@ fn prefers_stillness() -> Bool { Window.matches_media("(prefers-reduced-motion: 
 pub action order(move: Move) {
   skip if running
 
-  before = @saved.value
+  (before, was_warned) = @so_far
   match move {
     :sail(place) if @week.can_sail_to(place) => await cruise_to(place)
     :dock => await cruise_to(:dock)
@@ -54,6 +55,7 @@ pub action order(move: Move) {
   if not trial.play(move) { return }
 
   // If the week has gone on in another tab, this order is out of date.
+  if @is_save_unreadable and not was_warned { return }
   @saved.change(it => if it == before { it.moves.push(move) })
 }
 
