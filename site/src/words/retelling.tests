@@ -224,6 +224,23 @@ fn outcome(week: Voyage) -> Text {
   "{scenes.join(", ")}; {finds.join(", ")}; {ending(week).title}"
 }
 
+test "a week without a cat is told in the words that it had before there were cats" {
+  set_time_limit(120s)
+  helpful = List.filled_by(128, i => helpful_week(i + 1, day => ((i >> Int(day)) & 1) == 1))
+  tellings = (helpful + List.filled_by(128, i => random_week(i + 1, i))).map(every_word)
+  expect codec.hex(sha256.sha256(tellings.join("\n")))
+    == "e1d76826e2001703a9c16f06f1c74899175675690a8e8969c0d416bffd73c6db"
+}
+
+fn every_word(week: Voyage) -> Text {
+  told = [opening(week.home)] + Day.all.flat_map(day => passages(week, day))
+  lines = week.journal.entries.map(entry => narrate(entry, week.home.cast))
+    + told.map(passage => "{passage.heroic} | {passage.plain} | {passage.warmth}")
+    + week.floor.items.map(item => fate(week.home, item))
+    + [ending(week).heroic, ending(week).plain]
+  lines.join("\n")
+}
+
 fn plain_words(week: Voyage, day: Day) -> List<Text> {
   passages(week, day).map(passage => passage.plain)
 }
