@@ -25,6 +25,7 @@ pub data Person { name: Text, haunts: List<Place> }
 // Where a find will fall.
 pub data Loss { thread: Thread, place: Place }
 
+// `lair` is where the cat spends its days, if there is one.
 pub data Household {
   situation: Situation,
   detail: Text,
@@ -33,9 +34,12 @@ pub data Household {
   partner: Person,
   first_home: [Role; 7],
   losses: List<Loss>,
+  lair: Place? = none,
 }
 
-pub fn Household.new(number: HouseNumber) -> Household {
+pub fn Household.new(number: HouseNumber, has_cat: Bool = false) -> Household {
+  claim (result.lair is not none) == has_cat
+
   var rng = random.new(number)
   situation = pick(edit rng, Situation.all)
   tale = situation.story()
@@ -60,6 +64,13 @@ pub fn Household.new(number: HouseNumber) -> Household {
 
   // Otherwise the order of a morning's news would tell which find is the trifle.
   rng.shuffle(edit home.losses)
+
+  // The cat draws no random number, so the rest of the household is the same with it or without.
+  if has_cat {
+    deserted = corners.filter(place => not haunts.has(place))
+    home.lair = deserted[if number % 2 == 1 { 0 } else { 1 }]
+  }
+
   home
 }
 
@@ -77,6 +88,8 @@ fn Household.places_to_lose(self, thread: Thread) -> List<Place> {
   if thread.nature.falls_in_view() { return @person(thread.owner.other()).haunts }
   Place.all.filter(place => place != :dock and place.stands_on(thread.lost_on))
 }
+
+pub fn Household.has_cat(self) -> Bool { @lair is not none }
 
 pub fn Household.person(self, role: Role) -> read Person {
   if role == :lead { @lead } else { @partner }

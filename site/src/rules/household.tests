@@ -76,3 +76,19 @@ test "people pass the common ground, their own haunts and their own scene" {
   expect home.finder(:bed, :monday, scene) == Role.lead
   expect home.finder(:bed, :tuesday, scene) == Role.partner
 }
+
+expect Household(2, has_cat: true).lair == Place.fridge
+expect Household(1, has_cat: true).lair == Place.sofa
+expect Household(17, has_cat: true).lair == Place.sofa
+
+test "a cat takes a corner that's on nobody's round, and changes nothing else in any household" {
+  set_time_limit(120s)
+  in_order: List<Place> = [:shoes, :plant, :sofa, :rug, :fridge, :laundry, :bath, :desk]
+  for number in 1..=last_house {
+    home = Household(number, has_cat: true)
+    expect Household { ..home, lair: none } == Household(number)
+    deserted = in_order.filter(place => not Role.all.any(role => home.frequents(role, place)))
+    expect deserted.size == 2
+    expect home.lair == if number % 2 == 0 { deserted.last() } else { deserted.first() }
+  }
+}

@@ -5,11 +5,17 @@ import ./household { HouseNumber, Household }
 import ./theory { Theory }
 import ./voyage { Move, Voyage }
 
-pub data Record { house: HouseNumber, moves: List<Move> = [], guess: Theory? = none }
+pub data Record {
+  house: HouseNumber,
+  has_cat: Bool = false,
+  moves: List<Move> = [],
+  guess: Theory? = none,
+}
+
 Record is Json
 
 pub fn Record.replay(self) -> Voyage {
-  var week = Voyage(Household(@house))
+  var week = Voyage(Household(@house, has_cat: @has_cat))
   for move in @moves { _ = week.play(move) }
   week
 }
