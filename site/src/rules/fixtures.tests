@@ -1,7 +1,8 @@
 // Households and players that several files' tests share.
 import random
 import ../stories/catalog { Situation }
-import ./floor { Deed }
+import ./finds { Find }
+import ./floor { Deed, Spot }
 import ./geography { Day, Place }
 import ./giants { Cast }
 import ./household { HouseNumber, Household, Loss, Person }
@@ -22,6 +23,12 @@ pub fn tidy_voyage(situation: Situation) -> Voyage {
   })
 }
 
+pub fn week_with_cat(number: HouseNumber) -> Voyage { Voyage(Household(number, has_cat: true)) }
+
+pub fn spot_of(week: Voyage, find: Find) -> Spot? {
+  week.floor.items.first_where(item => item.thread.find == find)?.spot
+}
+
 pub fn play_all(edit week: Voyage, moves: [Move]) {
   for move in moves { expect week.play(move) }
 }
@@ -35,8 +42,9 @@ pub fn idle_to_the_end(edit week: Voyage) {
 }
 
 // A whole week of sailing about, and doing something at random with most of what's in reach.
-pub fn random_moves(number: HouseNumber, seed: Int) -> List<Move> {
-  var week = Voyage(Household(number)), rng = random.new(seed), moves = List<Move>()
+pub fn random_moves(number: HouseNumber, seed: Int, has_cat: Bool = false) -> List<Move> {
+  var week = Voyage(Household(number, has_cat: has_cat))
+  var rng = random.new(seed), moves = List<Move>()
   while week.phase != :over {
     var tries = List<Move>()
     for place in rng.sample(Place.all, 6) {
@@ -56,6 +64,6 @@ pub fn random_moves(number: HouseNumber, seed: Int) -> List<Move> {
   moves
 }
 
-pub fn random_week(number: HouseNumber, seed: Int) -> Voyage {
-  Record { house: number, moves: random_moves(number, seed) }.replay()
+pub fn random_week(number: HouseNumber, seed: Int, has_cat: Bool = false) -> Voyage {
+  Record { house: number, has_cat, moves: random_moves(number, seed, has_cat: has_cat) }.replay()
 }

@@ -1,5 +1,6 @@
 // Where every lost thing lies. Only this file can move one.
 import json { Json }
+import ./cat { Theft }
 import ./finds { Find }
 import ./geography { Day, Place }
 import ./household { Household, Loss }
@@ -129,6 +130,28 @@ pub fn Floor.handle(edit self, deed: Deed, find: Find, robot_at: Place) -> Bool 
   if not @allows(deed, @items[index].spot, robot_at) { return false }
   @items[index].spot = deed.destination(robot_at)
   true
+}
+
+// The cat takes the thing that was pushed last, of those that lie in view away from its lair and
+// from the day's scene.
+pub fn Floor.let_cat_steal(
+  edit self,
+  pushed: [Find],
+  lair: Place,
+  day: Day,
+  scene: Scene,
+) -> Theft? {
+  for find in reverse pushed {
+    for edit item in @items {
+      :in_view(from) = item.spot else continue
+      if item.thread.find == find and from != lair and from != scene.place {
+        item.spot = :hidden(lair)
+        return Theft { day, find, from }
+      }
+    }
+  }
+
+  none
 }
 
 pub fn Floor.empty_bin(edit self, emptying: Emptying) {

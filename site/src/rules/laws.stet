@@ -1,6 +1,7 @@
 // Which moves are allowed and how a lost thing may move, for the claims on Voyage.play. These are
 // written out from the game's rules, apart from the code that they judge, so that one slip can't
 // change both.
+import ./cat { Theft }
 import ./finds { Find }
 import ./floor { Deed, Floor, Item, Spot }
 import ./geography { Place }
@@ -24,6 +25,31 @@ pub spec fn landing(item: Item) -> Spot {
   }
 }
 
+// Whether the cat may take this thing at today's dusk.
+pub spec fn tempts_cat(week: Voyage, item: Item) -> Bool {
+  week.home.lair is some(lair)
+    and week.pushed.has(item.thread.find)
+    and item.spot is :in_view(place)
+    and place != lair
+    and place != week.scene.place
+}
+
+// Whether nothing that tempts the cat has been pushed since this find last was.
+pub spec fn is_latest_temptation(week: Voyage, find: Find) -> Bool {
+  any turn in 0..week.pushed.size {
+    week.pushed[turn] == find and every later in turn + 1..week.pushed.size {
+      every item in week.floor.items {
+        not (item.thread.find == week.pushed[later] and tempts_cat(week, item))
+      }
+    }
+  }
+}
+
+// Only the cat puts a thing out of sight once it has fallen.
+pub spec fn is_stolen(was: Spot, now: Spot) -> Bool {
+  was != :not_yet_lost and now != was and now is :hidden(_)
+}
+
 // Every way in which a move can take a thing from where it was to another spot.
 pub spec fn explains(before: Voyage, move: Move, was: Item, now: Spot) -> Bool {
   find = was.thread.find
@@ -35,7 +61,8 @@ pub spec fn explains(before: Voyage, move: Move, was: Item, now: Spot) -> Bool {
 
   match now {
     :not_yet_lost => false
-    :hidden(_) => has_fallen
+    :hidden(place) =>
+      has_fallen or (move == :dock and before.home.lair == place and tempts_cat(before, was))
     :in_view(place) =>
       has_fallen or (move == :handle(:push, find) and is_at_hand and place == before.robot_at)
     :in_hold => move == :handle(:keep, find) and is_at_hand
@@ -87,6 +114,30 @@ pub spec fn takes_effect(before: Voyage, move: Move, after: Voyage) -> Bool {
     :dock => now == (before.day, :dusk, :dock, before.charge)
     :sleep if before.day == :sunday => now == (:sunday, :over, before.robot_at, before.charge)
     :sleep => Int(after.day) == Int(before.day) + 1 and now == (after.day, :daylight, :dock, 6)
+  }
+}
+
+// The day's pushes are the robot's own, in order, and a new day starts with none.
+pub spec fn counts_pushes(before: Voyage, move: Move, after: Voyage) -> Bool {
+  match move {
+    :handle(:push, find) => after.pushed == before.pushed + [find]
+    :sleep if after.day != before.day => after.pushed.is_empty()
+    else => after.pushed == before.pushed
+  }
+}
+
+// If anything tempts the cat at dusk, it takes the latest, and that goes on record. Nothing else
+// does.
+pub spec fn records_theft(before: Voyage, move: Move, after: Voyage) -> Bool {
+  if move == :dock and (any item in before.floor.items { tempts_cat(before, item) }) {
+    any i, was in before.floor.items {
+      is_stolen(was.spot, after.floor.items[i].spot)
+        and is_latest_temptation(before, was.thread.find)
+        and was.spot is :in_view(from)
+        and after.thefts == before.thefts + [Theft { day: before.day, find: was.thread.find, from }]
+    }
+  } else {
+    after.thefts == before.thefts
   }
 }
 

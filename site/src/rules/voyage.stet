@@ -1,5 +1,6 @@
 // A week in one household, played a move at a time.
 import json { Json }
+import ./cat { Theft }
 import ./finds { Find }
 import ./floor { Deed, Emptying, Floor, Item, bin_size }
 import ./geography { Charge, Day, Place, fare, full_charge }
@@ -27,6 +28,10 @@ pub type Voyage {
   pub readonly phase: Phase = :daylight,
   pub readonly robot_at: Place = :dock,
   pub readonly charge: Charge = full_charge,
+  // What the robot has pushed today, in order.
+  pub readonly pushed: List<Find> = [],
+  // The journal has only the thefts that the robot could sense, and the plain story needs them all.
+  pub readonly thefts: List<Theft> = [],
 }
   claim @phase == :daylight or @robot_at == :dock
   // The scene that's being played is the one that the retelling will give for today.
@@ -38,7 +43,7 @@ pub type Voyage {
     any cause: Move { testimony.adds_only_news(old self, cause, self) }
   }
   // Looking about and taking notes changes nothing but the journal.
-  claim every method except [play, wake, sail, end_day, sleep] {
+  claim every method except [play, wake, sail, end_day, let_cat_steal, sleep] {
     identical(self, Voyage { ..old self, journal: @journal })
   }
 
@@ -46,6 +51,7 @@ pub fn Voyage.new(home: Household) -> Voyage {
   claim never uses Journal.offer except [Voyage.write]
   claim identical(result.home, home)
   claim (result.day, result.phase, result.robot_at, result.charge) == (:monday, :daylight, :dock, 6)
+  claim result.pushed.is_empty() and result.thefts.is_empty()
 
   // The floor has the household's own things, and only Monday's have fallen.
   claim result.floor.items.size == home.losses.size
@@ -90,6 +96,24 @@ pub fn Voyage.play(edit self, move: Move) -> Bool {
     @floor.items[i].spot == was.spot or laws.explains(old self, move, was, @floor.items[i].spot)
   }
 
+  // The cat moves at most one thing, at dusk. It's one that the robot pushed today, and it goes to
+  // the lair.
+  claim if result { laws.counts_pushes(old self, move, self) }
+  claim every i, was in old @floor.items {
+    if laws.is_stolen(was.spot, @floor.items[i].spot) {
+      move == :dock
+        and (old @pushed).has(was.thread.find)
+        and @home.lair is some(lair)
+        and @floor.items[i].spot == :hidden(lair)
+        and every j, other in old @floor.items {
+          j == i or not laws.is_stolen(other.spot, @floor.items[j].spot)
+        }
+    }
+  }
+
+  // It steals whenever it can, and takes what was pushed last.
+  claim if result { laws.records_theft(old self, move, self) }
+
   // What's swallowed stays in the bin, whatever the move, until the whole bin is emptied.
   claim every i, was in old @floor.items {
     if was.spot == :in_bin {
@@ -116,11 +140,12 @@ pub fn Voyage.play(edit self, move: Move) -> Bool {
     }
   }
 
-  // Nobody overlooks a thing that lies in view where they pass.
+  // Nobody overlooks a thing that lies in view where they pass, unless the cat gets there first.
   claim every i, was in old @floor.items {
     if result and move == :dock and was.spot is :in_view(place) {
+      spot = @floor.items[i].spot
       every role: Role {
-        if @home.passes(role, place, @scene) { @floor.items[i].spot is :found(_) }
+        if @home.passes(role, place, @scene) { spot is :found(_) or laws.is_stolen(was.spot, spot) }
       }
     }
   }
@@ -148,6 +173,7 @@ pub fn Voyage.play(edit self, move: Move) -> Bool {
     :sail(place) if @can_sail_to(place) => @sail(place)
     :handle(deed, find) if @phase == :daylight => {
       if not @floor.handle(deed, find, @robot_at) { return false }
+      if deed == :push { @pushed.push(find) }
       @notice(:touch, @robot_at, :did(deed, find))
     }
     :dock if @phase == :daylight => @end_day()
@@ -254,6 +280,7 @@ fn Voyage.end_day(edit self) {
 
   @robot_at = :dock
   @phase = :dusk
+  @let_cat_steal()
   if @emptying_due() is some(emptying) {
     @notice(:touch, :dock, :emptied(emptying, @floor.finds_in(:in_bin)))
     @floor.empty_bin(emptying)
@@ -264,6 +291,12 @@ fn Voyage.end_day(edit self) {
   // What's found today doesn't change today's scene.
   proof laws.only_discoveries_count(old @floor, @floor, Int(@day))
   @feel_for_discoveries()
+}
+
+fn Voyage.let_cat_steal(edit self) {
+  lair = @home.lair else return
+  theft = @floor.let_cat_steal(@pushed, lair, @day, @scene) else return
+  @thefts.push(theft)
 }
 
 fn Voyage.feel_for_discoveries(edit self) {
@@ -313,6 +346,7 @@ fn Voyage.sleep(edit self) {
   @day = tomorrow
   @phase = :daylight
   @charge = full_charge
+  @pushed.clear()
   @wake()
 }
 

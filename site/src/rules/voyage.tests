@@ -1,10 +1,6 @@
-import ./fixtures { idle_to_the_end, idle_until, play_all, random_week, tidy_voyage }
+import ./fixtures { idle_to_the_end, idle_until, play_all, random_week, spot_of, tidy_voyage }
 import ./floor { Discovery, Spot }
 import ./household { HouseNumber }
-
-fn spot_of(week: Voyage, find: Find) -> Spot? {
-  week.floor.items.first_where(item => item.thread.find == find)?.spot
-}
 
 test "the charge runs out, the way home is free, and a night restores it" {
   var week = tidy_voyage(:move)

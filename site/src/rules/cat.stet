@@ -1,0 +1,6 @@
+// The cat, in a household that has one.
+import ./finds { Find }
+import ./geography { Day, Place }
+
+// At this day's dusk, the cat took a thing from where it lay in view, and hid it at the lair.
+pub data Theft { day: Day, find: Find, from: Place }
