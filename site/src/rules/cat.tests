@@ -1,6 +1,6 @@
 // At No. 2 the lair is the fridge, and Monday's scene is at the sofa. Robin, the lead, haunts the
 // plant, where the key falls, and the rug, where the button does.
-import ./fixtures { idle_until, play_all, random_moves, spot_of, week_with_cat }
+import ./fixtures { idle_to_the_end, idle_until, play_all, random_moves, spot_of, week_with_cat }
 import ./floor { Discovery, Spot }
 import ./household { HouseNumber }
 import ./story { Role }
@@ -63,6 +63,33 @@ test "it steals before a jammed bin is tipped out, and takes nothing of that" {
   expect week.thefts == [Theft { day: :tuesday, find: :seed_packet, from: :bed }]
   expect week.floor.finds_in(found_by(:partner, :dock, :tuesday))
     == [Find.button, :house_key, :coin]
+}
+
+test "from a landing at the lair until dusk, each sailing costs 1 more" {
+  var week = week_with_cat(2)
+  play_all(edit week, push_key + [Move.dock, :sleep, :sail(:dining_table), :sail(:fridge)])
+  expect week.is_cat_aboard and week.charge == 3
+  expect week.fare_to(:dining_table) == 2 and week.fare_to(:plant) == 3
+  play_all(edit week, [:sail(:dining_table)])
+  expect week.charge == 1 and not week.play(:sail(:fridge))
+  play_all(edit week, [:dock])
+  expect not week.is_cat_aboard and week.charge == 1
+  play_all(edit week, [:sleep])
+  expect week.fare_to(:shoes) == 1 and week.fare_to(:plant) == 2
+}
+
+test "a cat that has had a ride still steals" {
+  var week = week_with_cat(2)
+  play_all(edit week, [:sail(:fridge), :sail(:plant), :handle(:push, :house_key), :dock])
+  expect spot_of(week, :house_key) == Spot.hidden(:fridge)
+}
+
+test "it leaves what's pushed at its lair, for a scene to bring someone to" {
+  var week = week_with_cat(2)
+  play_all(edit week, push_key + [Move.dock, :sleep, :sail(:fridge), :handle(:push, :house_key)])
+  idle_to_the_end(edit week)
+  expect week.thefts.size == 1
+  expect spot_of(week, :house_key) == found_by(:partner, :fridge, :thursday)
 }
 
 test "in any week, the thefts are those of a plain model" (number: HouseNumber, seed: u8) {

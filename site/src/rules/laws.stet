@@ -82,15 +82,16 @@ pub spec fn is_allowed(week: Voyage, move: Move) -> Bool {
     :sail(place) => week.phase == :daylight
       and place != week.robot_at
       and not (place == :boxes and week.day is :monday | :tuesday)
-      and cost(week.robot_at, place) <= week.charge
+      and cost(week, place) <= week.charge
     :handle(deed, find) => week.phase == :daylight and can_do(week.floor, deed, find, week.robot_at)
     :dock => week.phase == :daylight
     :sleep => week.phase == :dusk
   }
 }
 
-spec fn cost(from: Place, to: Place) -> Int {
-  if from.room == to.room { 1 } else { 2 }
+pub spec fn cost(week: Voyage, to: Place) -> Int {
+  usual = if week.robot_at.room == to.room { 1 } else { 2 }
+  if week.is_cat_aboard { usual + 1 } else { usual }
 }
 
 pub spec fn can_do(floor: Floor, deed: Deed, find: Find, robot_at: Place) -> Bool {
@@ -103,17 +104,20 @@ pub spec fn can_do(floor: Floor, deed: Deed, find: Find, robot_at: Place) -> Boo
   }
 }
 
-// What an allowed move does to the time, the robot and the thing that it handles.
+// What an allowed move does to the time, the robot, its rider and the thing that it handles.
 pub spec fn takes_effect(before: Voyage, move: Move, after: Voyage) -> Bool {
-  was = (before.day, before.phase, before.robot_at, before.charge)
-  now = (after.day, after.phase, after.robot_at, after.charge)
+  was = (before.day, before.phase, before.robot_at, before.charge, before.is_cat_aboard)
+  now = (after.day, after.phase, after.robot_at, after.charge, after.is_cat_aboard)
   match move {
     :sail(place) => (after.day, after.phase, after.robot_at) == (before.day, before.phase, place)
-      and after.charge == before.charge - cost(before.robot_at, place)
+      and after.charge == before.charge - cost(before, place)
+      and after.is_cat_aboard == (before.is_cat_aboard or before.home.lair == place)
     :handle(deed, find) => now == was and is_done(after, deed, find)
-    :dock => now == (before.day, :dusk, :dock, before.charge)
-    :sleep if before.day == :sunday => now == (:sunday, :over, before.robot_at, before.charge)
-    :sleep => Int(after.day) == Int(before.day) + 1 and now == (after.day, :daylight, :dock, 6)
+    :dock => now == (before.day, :dusk, :dock, before.charge, false)
+    :sleep if before.day == :sunday =>
+      now == (:sunday, :over, before.robot_at, before.charge, false)
+    :sleep =>
+      Int(after.day) == Int(before.day) + 1 and now == (after.day, :daylight, :dock, 6, false)
   }
 }
 

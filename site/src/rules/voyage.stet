@@ -28,12 +28,14 @@ pub type Voyage {
   pub readonly phase: Phase = :daylight,
   pub readonly robot_at: Place = :dock,
   pub readonly charge: Charge = full_charge,
+  pub readonly is_cat_aboard: Bool = false,
   // What the robot has pushed today, in order.
   pub readonly pushed: List<Find> = [],
   // The journal has only the thefts that the robot could sense, and the plain story needs them all.
   pub readonly thefts: List<Theft> = [],
 }
   claim @phase == :daylight or @robot_at == :dock
+  claim if @is_cat_aboard { @phase == :daylight and @home.lair is not none }
   // The scene that's being played is the one that the retelling will give for today.
   claim identical(@scene, @scene_on(@day))
   // What has been written in the journal is never changed or taken out.
@@ -51,7 +53,7 @@ pub fn Voyage.new(home: Household) -> Voyage {
   claim never uses Journal.offer except [Voyage.write]
   claim identical(result.home, home)
   claim (result.day, result.phase, result.robot_at, result.charge) == (:monday, :daylight, :dock, 6)
-  claim result.pushed.is_empty() and result.thefts.is_empty()
+  claim result.pushed.is_empty() and result.thefts.is_empty() and not result.is_cat_aboard
 
   // The floor has the household's own things, and only Monday's have fallen.
   claim result.floor.items.size == home.losses.size
@@ -188,7 +190,13 @@ pub fn Voyage.can_sail_to(self, place: Place) -> Bool {
   @phase == :daylight
     and place != @robot_at
     and place.stands_on(@day)
-    and fare(@robot_at, place) <= @charge
+    and @fare_to(place) <= @charge
+}
+
+pub fn Voyage.fare_to(self, place: Place) -> Int {
+  claim result == laws.cost(self, place)
+
+  fare(@robot_at, place) + if @is_cat_aboard { cat.surcharge } else { 0 }
 }
 
 // What will become of the bin at dusk today.
@@ -236,8 +244,9 @@ fn Voyage.sail(edit self, place: Place) {
   claim testimony.misses_nothing(old self, :sail(place), self)
 
   is_first = not @journal.has_charted(place)
-  @charge -= fare(@robot_at, place)
+  @charge -= @fare_to(place)
   @robot_at = place
+  if @home.lair == place { @is_cat_aboard = true }
   @notice(:sight, place, :landfall(is_first))
   if is_first { @study_paths() }
   @take_in_scene()
@@ -280,6 +289,7 @@ fn Voyage.end_day(edit self) {
 
   @robot_at = :dock
   @phase = :dusk
+  @is_cat_aboard = false
   @let_cat_steal()
   if @emptying_due() is some(emptying) {
     @notice(:touch, :dock, :emptied(emptying, @floor.finds_in(:in_bin)))

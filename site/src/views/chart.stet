@@ -4,7 +4,6 @@ import ../art/layout
 import ../art/survey { Landmark, Survey }
 import ../art/traffic { Traffic }
 import ../play
-import ../rules/geography { fare }
 import ../words/prose { capitalized, listed }
 import ./canvas { Canvas }
 import ./guide { Footprints }
@@ -52,7 +51,7 @@ view Destination(mark: Landmark) {
         <span class="fare">
           <Icon name={icons.zap}/>
           <span class="sr-only">"Charge needed: "</span>
-          "{fare(play.week.robot_at, mark.place)}"
+          "{play.week.fare_to(mark.place)}"
         </span>
       }
       for giant in mark.regulars {
