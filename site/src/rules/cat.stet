@@ -2,6 +2,8 @@
 import ./finds { Find }
 import ./geography { Day, Place }
 
+pub const grand = "the Whiskered Kraken"
+
 // What each sailing costs on top of its fare, with the cat aboard.
 pub const surcharge = 1
 

@@ -20,6 +20,13 @@ pub type Note =
   | emptied(Emptying, List<Find>)
   | halt(giant: Giant, find: Find, was_spotted: Bool, aftermath: Text)
   | quiet_dusk
+  | purr
+  | boarded
+  | robbed(Find)
+  // A theft that's only heard, so it can't say what was taken.
+  | scuffle
+  | gone(Find)
+  | turned_up(Find)
 
 pub data Entry { day: Day, robot_at: Place, source: Source, note: Note }
 
@@ -67,13 +74,25 @@ pub fn Journal.sighting_of(self, find: Find) -> Sighting? {
 pub fn Journal.left_at(self, place: Place) -> List<Find> {
   var left = List<Find>()
   for entry in @entries {
-    if entry.note is :did(_, find) | :halt(_, find, _, _) { left.retain(other => other != find) }
+    if entry.note is :did(_, find)
+        | :halt(_, find, _, _)
+        | :robbed(find)
+        | :gone(find)
+        | :turned_up(find) {
+      left.retain(other => other != find)
+    }
+
     if entry.robot_at != place { continue }
     if entry.note is :spotted(sighting) { left.push(sighting.find) }
-    if entry.note is :did(:push, find) { left.push(find) }
+    if entry.note is :did(:push, find) | :turned_up(find) { left.push(find) }
   }
 
   left
+}
+
+// Where the cat lives, once the robot has heard or seen it there.
+pub fn Journal.lair(self) -> Place? {
+  @entries.first_where(entry => entry.note is :purr | :boarded)?.source.place
 }
 
 // Where the day's tremors come from.

@@ -1,5 +1,6 @@
-// Each find, place, room and giant has one grand name, in its own table. These claims add that no
-// grand name stands for two things.
+// Each find, place, room and giant has one grand name, in its own table, and so has the cat. These
+// claims add that no grand name stands for two things.
+import ./cat
 import ./finds { Find }
 import ./geography { Place, Room }
 import ./giants { Giant }
@@ -25,3 +26,8 @@ claim every room: Room {
 claim every giant: Giant {
   every other: Giant { other == giant or other.grand != giant.grand }
 }
+
+claim (every find: Find { find.grand != cat.grand })
+  and (every place: Place { place.grand != cat.grand })
+  and (every room: Room { room.grand != cat.grand })
+  and (every giant: Giant { giant.grand != cat.grand })

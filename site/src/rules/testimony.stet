@@ -1,5 +1,6 @@
 // What makes a journal entry true. The journal itself only asks whether an entry's source could be
 // sensed from the place that the entry gives. This ties both of them, and the note, to the world.
+import ./cat { Theft }
 import ./finds { Find }
 import ./floor { Emptying, Item }
 import ./giants { Giant }
@@ -20,6 +21,7 @@ pub spec fn is_happening(week: Voyage, source: Source, note: Note) -> Bool {
   is_seen_here = source == Source { sense: :sight, place: week.robot_at }
   is_touched_here = source == Source { sense: :touch, place: week.robot_at }
   is_felt = source == Source { sense: :tremor, place: source.place }
+  is_heard = source == Source { sense: :hearing, place: source.place }
 
   match note {
     :woke => is_touched_here and week.robot_at == :dock
@@ -61,6 +63,20 @@ pub spec fn is_happening(week: Voyage, source: Source, note: Note) -> Bool {
     :quiet_dusk => is_felt and week.phase == :dusk and every item in week.floor.items {
       not (item.spot is :found(discovery) and discovery.day == week.day)
     }
+    :purr => is_heard
+      and week.home.lair == source.place
+      and (not week.is_cat_aboard or week.robot_at == source.place)
+    :boarded => is_seen_here and week.home.lair == week.robot_at and week.is_cat_aboard
+    :robbed(find) =>
+      is_seen_here and week.thefts.has(Theft { day: week.day, find, from: week.robot_at })
+    :scuffle => is_heard
+      and any theft in week.thefts { (theft.day, theft.from) == (week.day, source.place) }
+    :gone(find) => is_seen_here
+      and week.home.lair is not none
+      and any item in week.floor.items { item.thread.find == find and not lies_here(week, item) }
+    :turned_up(find) => is_seen_here
+      and week.home.lair == week.robot_at
+      and any item in week.floor.items { item.thread.find == find and lies_here(week, item) }
   }
 }
 
@@ -72,13 +88,15 @@ pub spec fn is_news(before: Voyage, move: Move, after: Voyage, entry: Entry) -> 
 
   match entry.note {
     :woke | :fall(_, _, _) => move == :sleep and is_true(after, entry)
-    :sign(_) => move is :sleep | :sail(_) and is_true(after, entry)
+    :sign(_) | :purr => move is :sleep | :sail(_) and is_true(after, entry)
     :landfall(_) => move == :sail(after.robot_at) and is_here_and_now
-    :paths(_) | :spotted(_) => move is :sail(_) and is_true(after, entry)
+    :paths(_) | :spotted(_) | :gone(_) | :turned_up(_) => move is :sail(_) and is_true(after, entry)
+    :boarded => move is :sail(_) and not before.is_cat_aboard and is_true(after, entry)
     :did(deed, find) => move == :handle(deed, find) and is_true(after, entry)
     :emptied(emptying, swallowed) =>
       move == :dock and is_here_and_now and is_due(before, emptying, swallowed)
-    :halt(_, _, _, _) | :quiet_dusk => move == :dock and is_true(after, entry)
+    :halt(_, _, _, _) | :quiet_dusk | :robbed(_) | :scuffle =>
+      move == :dock and is_true(after, entry)
   }
 }
 

@@ -224,11 +224,12 @@ pub fn Voyage.scene_on(self, day: Day) -> Scene {
 }
 
 fn Voyage.wake(edit self) {
-  proved require @robot_at == :dock
+  proved require @robot_at == :dock and not @is_cat_aboard
 
   @floor.drop_losses(@day)
   @notice(:touch, :dock, :woke)
   @take_in_scene()
+  @listen_for_cat()
   fallen = @floor.items.filter(item => item.thread.lost_on == @day)
   for i, item in fallen {
     invariant every done in fallen[..i] { testimony.has_felt_fall(@journal, done.thread.find) }
@@ -244,13 +245,42 @@ fn Voyage.sail(edit self, place: Place) {
   claim testimony.misses_nothing(old self, :sail(place), self)
 
   is_first = not @journal.has_charted(place)
+  was_cat_aboard = @is_cat_aboard
   @charge -= @fare_to(place)
   @robot_at = place
   if @home.lair == place { @is_cat_aboard = true }
   @notice(:sight, place, :landfall(is_first))
   if is_first { @study_paths() }
   @take_in_scene()
+  if not was_cat_aboard {
+    @listen_for_cat()
+    if @is_cat_aboard { @notice(:sight, place, :boarded) }
+  }
+
+  @check_chart()
   @look_for_finds()
+}
+
+fn Voyage.listen_for_cat(edit self) {
+  proved require not @is_cat_aboard or @home.lair == @robot_at
+
+  lair = @home.lair else return
+  entry = @entry(Source { sense: :hearing, place: lair }, :purr)
+  if not @journal.has_told(entry) { @write(entry) }
+}
+
+// Only a cat can move a thing without the robot's knowing.
+fn Voyage.check_chart(edit self) {
+  lair = @home.lair else return
+  charted = @journal.left_at(@robot_at)
+  for item in copy @floor.items {
+    (find, is_here) = (item.thread.find, item.spot.is_at(@robot_at))
+    if charted.has(find) {
+      if not is_here { @notice(:sight, @robot_at, :gone(find)) }
+    } else if is_here and @robot_at == lair and @journal.sighting_of(find) is not none {
+      @notice(:sight, lair, :turned_up(find))
+    }
+  }
 }
 
 fn Voyage.look_for_finds(edit self) {
@@ -307,6 +337,11 @@ fn Voyage.let_cat_steal(edit self) {
   lair = @home.lair else return
   theft = @floor.let_cat_steal(@pushed, lair, @day, @scene) else return
   @thefts.push(theft)
+  if theft.from == @robot_at {
+    @notice(:sight, theft.from, :robbed(theft.find))
+  } else {
+    @notice(:hearing, theft.from, :scuffle)
+  }
 }
 
 fn Voyage.feel_for_discoveries(edit self) {

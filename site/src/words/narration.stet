@@ -1,5 +1,6 @@
 // The journal, in the robot's own words. This file is given entries and feet, and never the
 // household, so it has no way to let slip a person's name.
+import ../rules/cat
 import ../rules/finds { Find }
 import ../rules/floor { Deed, Emptying }
 import ../rules/geography { Place }
@@ -15,7 +16,11 @@ pub fn narrate(entry: Entry, cast: Cast) -> Text {
     :landfall(_) => result.contains(entry.source.place.grand)
     :fall(_, _, _) => result.contains(entry.source.place.room.grand)
     :spotted(sighting) => result.contains(sighting.find.grand)
-    :did(_, find) => result.contains(find.grand)
+    :did(_, find) | :gone(find) => result.contains(find.grand)
+    :purr => result.contains(cat.grand) and result.contains(entry.source.place.grand)
+    :boarded => result.contains(cat.grand)
+    :robbed(find) | :turned_up(find) => result.contains(cat.grand) and result.contains(find.grand)
+    :scuffle => result.contains(entry.source.place.grand)
     :halt(giant, find, was_spotted, _) => result.contains(giant.grand)
       and result.contains(entry.source.place.grand)
       and (result.contains(find.grand) or not was_spotted)
@@ -38,6 +43,13 @@ pub fn narrate(entry: Entry, cast: Cast) -> Text {
       "At dusk, the tread of {giant.grand} stopped short at {place.grand}{cause}. {aftermath}"
     }
     :quiet_dusk => "At dusk the treads went to and fro, and stopped for nothing."
+    :purr => "I heard {cat.grand} at {place.grand}. It has a motor, and is idling."
+    :boarded =>
+      "Two lamps opened before me, and {cat.grand} climbed aboard! I ride low in the water."
+    :robbed(find) => "At dusk, under my very bumper, {cat.grand} seized {find.grand} and made off."
+    :scuffle => "At dusk I heard something being dragged away from {place.grand}, I know not what."
+    :gone(find) => "I searched the spot where I had left it, but {find.grand} has gone."
+    :turned_up(find) => "Here in the hoard of {cat.grand}, {find.grand} has turned up!"
   }
 }
 

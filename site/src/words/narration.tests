@@ -13,7 +13,7 @@ import ./retelling
 
 const words_of_people: List<Text> = [
   "sofa", "table", "fridge", "bed", "rug", "bathtub", "box", "boxes", "kitchen", "baby", "crib",
-  "van", "taxi", "money", "ring", "key", "ticket", "letter", "face", "smile",
+  "van", "taxi", "money", "ring", "key", "ticket", "letter", "face", "smile", "cat",
 ]
 
 const cast = Cast { lead: :socks, partner: :boots }
@@ -23,6 +23,7 @@ fn grand_names() -> List<Text> {
     + Place.all.map(place => Text(place.grand))
     + Room.all.map(room => Text(room.grand))
     + Giant.all.map(giant => Text(giant.grand))
+    + [Text(cat.grand)]
 }
 
 // With the grand names taken out, a capital in the middle of a sentence would be a second name for
@@ -105,8 +106,8 @@ test "no sentence of a story has a word for what its sense can't reach" {
   expect overreaching == []
 }
 
-test "so is the journal of any week" (number: HouseNumber, seed: u8) {
-  week = random_week(number, seed)
+test "so is the journal of any week" (number: HouseNumber, seed: u8, has_cat: Bool) {
+  week = random_week(number, seed, has_cat: has_cat)
   for entry in week.journal.entries { expect_robot_voice(narrate(entry, week.home.cast)) }
 }
 
@@ -271,6 +272,16 @@ test "a line about a place names only what the robot can tell of it" {
     == ["Thunderheel", place.grand, "the Flat King"]
 }
 
+test "a line about the cat names only what the robot can tell of it" {
+  (kraken, king) = ("the Whiskered Kraken", "the Flat King")
+  expect names_in(line_for(:rug, :hearing, :sofa, :purr)) == [kraken, "the Velvet Cavern"]
+  expect names_in(line_for(:sofa, :sight, :sofa, :boarded)) == [kraken]
+  expect names_in(line_for(:dock, :sight, :dock, :robbed(:coin))) == [kraken, king]
+  expect names_in(line_for(:dock, :hearing, :doormat, :scuffle)) == ["the Black Cliff"]
+  expect names_in(line_for(:rug, :sight, :rug, :gone(:coin))) == [king]
+  expect names_in(line_for(:sofa, :sight, :sofa, :turned_up(:coin))) == [kraken, king]
+}
+
 test "each kind of news is worded as what it is" {
   expect line_for(:dock, :tremor, :bath, :halt(:boots, :coin, false, "It hopped."))
     == "At dusk, the tread of Thunderheel stopped short at the White Leviathan, I know not why. "
@@ -292,8 +303,8 @@ test "each kind of news is worded as what it is" {
 }
 
 // This reads the words alone, as a player would.
-test "a find is named once, before it's spoken of" (number: HouseNumber, seed: u8) {
-  week = random_week(number, seed)
+test "a find is named once, before it's spoken of" (number: HouseNumber, seed: u8, has_cat: Bool) {
+  week = random_week(number, seed, has_cat: has_cat)
   var last_seen_at = Map<Find, Place>()
   for entry in week.journal.entries {
     line = narrate(entry, week.home.cast)
