@@ -35,7 +35,8 @@ pub type Voyage {
   pub readonly thefts: List<Theft> = [],
 }
   claim @phase == :daylight or @robot_at == :dock
-  claim if @is_cat_aboard { @phase == :daylight and @home.lair is not none }
+  claim @phase == :daylight or not @is_cat_aboard
+  claim if @home.lair is none { not @is_cat_aboard and @thefts.is_empty() }
   // The scene that's being played is the one that the retelling will give for today.
   claim identical(@scene, @scene_on(@day))
   // What has been written in the journal is never changed or taken out.

@@ -36,7 +36,7 @@ fn rows() -> List<Row> {
       id: find.name,
       grand: if was_spotted { capitalized(find.grand) } else { "(undiscovered)" },
       plain: capitalized(find.plain),
-      fate: retelling.fate(play.week.home, item),
+      fate: retelling.fate(play.week, item),
     }
   })
 }

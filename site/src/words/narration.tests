@@ -111,21 +111,29 @@ test "so is the journal of any week" (number: HouseNumber, seed: u8, has_cat: Bo
   for entry in week.journal.entries { expect_robot_voice(narrate(entry, week.home.cast)) }
 }
 
-test "so is its side of the retelling, which quotes the journal" (number: HouseNumber, seed: u8) {
-  week = random_week(number, seed)
+test "so is its side of the retelling, which quotes the journal" (
+  number: HouseNumber,
+  seed: u8,
+  has_cat: Bool,
+) {
+  week = random_week(number, seed, has_cat: has_cat)
   expect_robot_voice(retelling.opening(week.home).heroic)
   expect_robot_voice(retelling.ending(week).heroic)
   for day in Day.all {
-    var signs = List<Text>(), events = List<Text>()
+    var signs = List<Text>(), events = List<Text>(), evening = List<Text>()
     for entry in week.journal.entries.filter(entry => entry.day == day) {
       line = narrate(entry, week.home.cast)
       match entry.note {
         :sign(_) => signs.push(line)
-        :did(_, _) | :emptied(_, _) | :halt(_, _, _, _) => events.push(line)
+        :did(_, _) | :boarded => events.push(line)
+        :robbed(_) | :scuffle | :emptied(_, _) | :halt(_, _, _, _) => evening.push(line)
         else => {}
       }
     }
 
+    // It has nothing to say of a theft in another room.
+    if week.thefts.any(theft => theft.day == day and theft.from.room != :hall) { events.push("") }
+    events.append(evening)
     events.insert(if day == :sunday { events.size } else { 0 }, signs.join(" "))
     expect retelling.passages(week, day).map(passage => passage.heroic) == events
   }

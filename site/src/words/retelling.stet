@@ -1,4 +1,5 @@
 // The week in plain words, each part beside the robot's account of it.
+import ../rules/cat { Theft }
 import ../rules/finds { Find }
 import ../rules/floor { Deed, Emptying, Item }
 import ../rules/geography { Day, Place }
@@ -15,11 +16,18 @@ pub data Passage { heroic: Text, plain: Text, find: Find? = none, warmth: Int = 
 
 pub fn opening(home: Household) -> Passage {
   (lead, partner) = (home.cast.lead, home.cast.partner)
+  pet: Text = if home.lair is some(lair) {
+    " They had a cat, which spent its days by {lair.plain}, and came out at dusk to see what it could steal."
+  } else {
+    ""
+  }
+
   Passage {
     heroic: "In those days two giants walked the world, {lead.grand} and {partner.grand}. They "
       + "were put there to drop crumbs, and knew nothing of sorrow.",
     plain: plainly(home, "{capitalized(lead.plain)} were $A's, and {partner.plain} were $B's. ")
-      + plainly(home, home.situation.story().premise),
+      + plainly(home, home.situation.story().premise)
+      + pet,
   }
 }
 
@@ -28,7 +36,15 @@ pub fn passages(week: Voyage, day: Day) -> List<Passage> {
   claim if day == :sunday { result.last() == scene(week, day) }
   claim if day != :sunday { result.first() == scene(week, day) }
 
-  var told = week.journal.on(day).filter_map(entry => event(week, entry))
+  // Each theft is told, whether or not the robot knew of it.
+  claim every theft in week.thefts {
+    if theft.day == day { result.has(stealing(week, theft)) }
+  }
+
+  entries = week.journal.on(day)
+  var told = entries.filter_map(entry => daytime_event(week, entry))
+    + week.thefts.filter(theft => theft.day == day).map(theft => stealing(week, theft))
+    + entries.filter_map(entry => evening_event(week, entry))
   if day == :sunday { told.push(scene(week, day)) } else { told.insert(0, scene(week, day)) }
   told
 }
@@ -43,11 +59,15 @@ pub fn ending(week: Voyage) -> Ending {
 }
 
 // What became of a lost thing by the end of the week.
-pub fn fate(home: Household, item: Item) -> Text {
+pub fn fate(week: Voyage, item: Item) -> Text {
+  home = week.home
+  was_stolen = week.thefts.any(theft => theft.find == item.thread.find)
   whereabouts: Text = match item.spot {
     :found(discovery) =>
       return "{home.person(discovery.finder).name} found it on {discovery.day.title}."
     :not_yet_lost => return "It hasn't been lost."
+    // The robot never hides a thing, so it hasn't touched this one since the cat did.
+    :hidden(place) if was_stolen => "The cat hid it {place.nook} {place.plain}."
     :hidden(place) => "It stayed {place.nook} {place.plain}."
     :in_view(place) => "It was left by {place.plain}, and nobody came by afterward that week."
     :in_hold => "The robot still has it."
@@ -73,10 +93,33 @@ fn scene(week: Voyage, day: Day) -> Passage {
   }
 }
 
-fn event(week: Voyage, entry: Entry) -> Passage? {
+fn daytime_event(week: Voyage, entry: Entry) -> Passage? {
   heroic = narrate(entry, week.home.cast)
   match entry.note {
     :did(deed, find) => Passage { heroic, plain: deed_done(deed, find, entry.robot_at), find }
+    :boarded => Passage {
+      heroic,
+      plain: "The cat climbed onto the robot by {entry.robot_at.plain}, and rode it until dusk.",
+    }
+    else => none
+  }
+}
+
+// The robot's side is blank if it sensed nothing.
+fn stealing(week: Voyage, theft: Theft) -> Passage {
+  lair = week.home.lair else panic("there's a theft, but no cat")
+  sensed = week.journal.on(theft.day).filter(entry => entry.note is :robbed(_) | :scuffle)
+  Passage {
+    heroic: sensed.map(entry => narrate(entry, week.home.cast)).join(" "),
+    plain: "The cat took {theft.find.plain} from beside {theft.from.plain}, and hid it "
+      + "{lair.nook} {lair.plain}.",
+    find: theft.find,
+  }
+}
+
+fn evening_event(week: Voyage, entry: Entry) -> Passage? {
+  heroic = narrate(entry, week.home.cast)
+  match entry.note {
     :emptied(emptying, swallowed) => Passage { heroic, plain: bin_emptied(emptying, swallowed) }
     :halt(_, find, _, _) => reaction(week, find, heroic)
     else => none

@@ -1,6 +1,8 @@
 import codec
 import sha256
-import ../rules/fixtures { idle_to_the_end, idle_until, play_all, random_week, tidy_voyage }
+import ../rules/fixtures {
+  idle_to_the_end, idle_until, play_all, random_week, tidy_voyage, week_with_cat,
+}
 import ../rules/floor { Spot }
 import ../rules/household { HouseNumber, last_house }
 import ../rules/story { Role }
@@ -21,14 +23,18 @@ test "a day is retold with its scene, the robot's deeds and what came of them" {
   ]
   expect passages(week, :monday).map(passage => passage.warmth) == [0, 0, 0, 2]
   expect ending(week).title == "The Armistice"
-  expect fate(week.home, week.floor.items[0]) == "Ben found it on Monday."
-  expect fate(week.home, week.floor.items[1])
+  expect fate(week, week.floor.items[0]) == "Ben found it on Monday."
+  expect fate(week, week.floor.items[1])
     == "It was left by the spare shoes, and nobody came by afterward that week. Nobody trod on it."
-  expect fate(week.home, week.floor.items[2]).starts_with("It stayed among the spare shoes. Ann")
+  expect fate(week, week.floor.items[2]).starts_with("It stayed among the spare shoes. Ann")
 }
 
-test "any week is retold as it was played, with no blanks" (number: HouseNumber, seed: u8) {
-  week = random_week(number, seed)
+test "any week is retold as it was played, with no blanks" (
+  number: HouseNumber,
+  seed: u8,
+  has_cat: Bool,
+) {
+  week = random_week(number, seed, has_cat: has_cat)
   for day in Day.all {
     expect week.journal.epicenter(day) == week.scene_on(day).place
   }
@@ -36,7 +42,7 @@ test "any week is retold as it was played, with no blanks" (number: HouseNumber,
   told = Day.all.flat_map(day => passages(week, day)) + [opening(week.home)]
   expect told.sum(passage => passage.warmth) == week.floor.warmth_after(7)
   texts = told.map(passage => passage.plain + passage.heroic)
-    + week.floor.items.map(item => fate(week.home, item))
+    + week.floor.items.map(item => fate(week, item))
     + [ending(week).plain, ending(week).heroic]
   expect not texts.any(text => text.has('$'))
 }
@@ -69,8 +75,12 @@ fn filled_in(home: Household, text: Str) -> Text {
   named.replace("$X", home.detail).replace("\n", " ")
 }
 
-test "people react to each thing that they found, and to no other" (number: HouseNumber, seed: u8) {
-  week = random_week(number, seed)
+test "people react to each thing that they found, and to no other" (
+  number: HouseNumber,
+  seed: u8,
+  has_cat: Bool,
+) {
+  week = random_week(number, seed, has_cat: has_cat)
   home = week.home
   for day in Day.all {
     var expected = List<(Text, Int)>()
@@ -82,7 +92,7 @@ test "people react to each thing that they found, and to no other" (number: Hous
       telling = if finder == thread.owner { thread.if_owner_sees } else { thread.if_other_sees }
       line = "{name} came across {thread.find.plain}, by {discovery.place.plain}. {telling.plain}"
       expected.push((filled_in(home, line), model_warmth(item, finder)))
-      expect fate(home, item) == "{name} found it on {day.title}."
+      expect fate(week, item) == "{name} found it on {day.title}."
     }
 
     told = passages(week, day).filter(it => it.warmth != 0 or it.plain.contains(" came across "))
@@ -90,7 +100,7 @@ test "people react to each thing that they found, and to no other" (number: Hous
   }
 
   for item in week.floor.items.filter(item => item.spot is not :found(_)) {
-    expect fate(home, item).ends_with(filled_in(home, item.thread.if_unseen))
+    expect fate(week, item).ends_with(filled_in(home, item.thread.if_unseen))
   }
 }
 
@@ -133,7 +143,7 @@ test "the retelling says where an unseen thing ended up" {
     (Spot.in_hold, "The robot still has it."),
     (Spot.thrown_out, "It went out with the trash."),
   )
-  expect fate(week.home, Item { ..week.floor.items[1], spot }) == "{start} Nobody trod on it."
+  expect fate(week, Item { ..week.floor.items[1], spot }) == "{start} Nobody trod on it."
 }
 
 test "the retelling says what was in the bin, and whether anyone looked" {
@@ -236,7 +246,7 @@ fn every_word(week: Voyage) -> Text {
   told = [opening(week.home)] + Day.all.flat_map(day => passages(week, day))
   lines = week.journal.entries.map(entry => narrate(entry, week.home.cast))
     + told.map(passage => "{passage.heroic} | {passage.plain} | {passage.warmth}")
-    + week.floor.items.map(item => fate(week.home, item))
+    + week.floor.items.map(item => fate(week, item))
     + [ending(week).heroic, ending(week).plain]
   lines.join("\n")
 }
@@ -285,7 +295,7 @@ test "at No. 17, the ring is found before the taxi is waiting" {
 
 fn fate_of(week: Voyage, find: Find) -> Text {
   item = week.floor.items.first_where(lost => lost.thread.find == find) else panic("it isn't lost")
-  fate(week.home, item)
+  fate(week, item)
 }
 
 test "at No. 17, nobody is on the sofa while the ring lies beside it" {
@@ -360,5 +370,59 @@ test "Lost property says that nobody came only of the days when nobody did" {
     })
 
     expect (told, visits.is_empty()) == (told, told.contains("nobody"))
+  }
+}
+
+test "the plain story introduces the cat, and tells each ride and theft in its turn" {
+  var week = week_with_cat(2)
+  play_all(edit week, [:sail(:plant), :handle(:swallow, :house_key)])
+  play_all(edit week, [:sail(:rug), :handle(:swallow, :button), :dock, :sleep])
+  play_all(edit week, [:sail(:laundry), :handle(:swallow, :coin)])
+  play_all(edit week, [:sail(:bed), :handle(:push, :seed_packet), :sail(:fridge)])
+  idle_to_the_end(edit week)
+  expect opening(week.home).plain.contains("They had a cat, which spent its days by the fridge")
+  expect_beginnings(plain_words(week, :tuesday), [
+    "Frankie sorted clothes",
+    "The robot vacuumed up the coin.",
+    "The robot left the packet of sweet peas out on the floor, by the bed.",
+    "The cat climbed onto the robot by the fridge, and rode it until dusk.",
+    "The cat took the packet of sweet peas from beside the bed, and hid it under the fridge.",
+    "The robot beeped until someone tipped its bin out.",
+    "Frankie came across the coat button, by the charging dock.",
+    "Frankie came across the key to the new house, by the charging dock.",
+    "Frankie came across the coin, by the charging dock.",
+  ])
+}
+
+test "at No. 1, the cat takes nothing that only fell, and one theft on Sunday changes the ending" {
+  var week = week_with_cat(1)
+  idle_until(edit week, :sunday)
+  expect week.thefts == []
+  expect fate_of(week, :safety_pin).ends_with("found it on Wednesday.")
+  expect fate_of(week, :train_ticket).ends_with("found it on Thursday.")
+  play_all(edit week, [:sail(:rug), :handle(:push, :crib_bolt)])
+  play_all(edit week, [:sail(:fridge), :handle(:push, :scan)])
+  idle_to_the_end(edit week)
+  expect_beginnings(plain_words(week, :sunday), [
+    "The robot left the last bolt of the crib",
+    "The robot left the ultrasound picture",
+    "The cat took the ultrasound picture from beside the fridge, and hid it under the sofa.",
+    "Remy came across the last bolt of the crib",
+    "Noor's water broke",
+  ])
+  expect ending(week).title == "The Long Silence"
+}
+
+test "Lost property blames the cat just when it moved a thing last" (
+  number: HouseNumber,
+  seed: u8,
+) {
+  week = random_week(number, seed, has_cat: true)
+  lair = week.home.lair else panic("there's no cat")
+  told = Day.all.flat_map(day => passages(week, day))
+  for item in week.floor.items {
+    last_word = told.last_where(passage => passage.find == item.thread.find)?.plain else ""
+    expect fate(week, item).starts_with("The cat hid it {lair.nook} {lair.plain}. ")
+      == last_word.starts_with("The cat took")
   }
 }
