@@ -1,5 +1,6 @@
 import codec
 import sha256
+import ../rules/finds { Nature }
 import ../rules/fixtures {
   idle_to_the_end, idle_until, play_all, random_week, tidy_voyage, week_with_cat,
 }
@@ -183,8 +184,12 @@ test "every household can be brought to its happiest ending" {
 }
 
 // On the days when it's helpful, the robot does the right thing with whatever has just been lost.
-fn helpful_week(number: HouseNumber, is_helpful_on: fn(Day) -> Bool) -> Voyage {
-  var week = Voyage(Household(number))
+fn helpful_week(
+  number: HouseNumber,
+  is_helpful_on: fn(Day) -> Bool,
+  has_cat: Bool = false,
+) -> Voyage {
+  var week = Voyage(Household(number, has_cat: has_cat))
   for day in Day.all {
     for item in week.floor.items.filter(lost => lost.thread.lost_on == day) {
       if is_helpful_on(day) and item.thread.nature != :trifle { put_right(edit week, item) }
@@ -207,6 +212,63 @@ fn put_right(edit week: Voyage, item: Item) {
   haunt = week.home.person(reader).haunts.filter(place => place != week.scene.place)[0]
   if haunt != week.robot_at { play_all(edit week, [:sail(haunt)]) }
   play_all(edit week, [:handle(:push, thread.find)])
+}
+
+test "with a cat, every household can still be brought to its happiest ending" {
+  set_time_limit(120s)
+  for number in 1..=last_house {
+    var week = week_with_cat(number)
+    for day in Day.all {
+      for item in week.floor.items.filter(lost => lost.thread.lost_on == day) {
+        if item.thread.nature is :secret | :sharp {
+          play_all(edit week, [:sail(item.falls_at), :handle(:swallow, item.thread.find)])
+        }
+      }
+
+      while outwit_cat(edit week) {}
+      play_all(edit week, [:dock, :sleep])
+    }
+
+    expect (number, ending(week).title) == (number, week.home.situation.story().bright.title)
+  }
+}
+
+// Takes one step toward leaving a thing for its reader, with a trifle pushed after it as a decoy.
+// Returns false if there's no more to be done today.
+fn outwit_cat(edit week: Voyage) -> Bool {
+  held = week.floor.items.filter(item => item.spot == :in_hold).map(item => item.thread)
+  gift = held.first_where(thread => thread.nature != :trifle)
+    else return fetch(edit week, [:missed, :ungiven])
+  decoy =
+    held.first_where(thread => thread.nature == :trifle) else return fetch(edit week, [:trifle])
+  reader = if gift.nature == :ungiven { gift.owner.other() } else { gift.owner }
+  haunt = week.home.person(reader).haunts.filter(place => place != week.scene.place)[0]
+  if reach(edit week, haunt) {
+    play_all(edit week, [:handle(:push, gift.find), :handle(:push, decoy.find)])
+  }
+
+  false
+}
+
+fn fetch(edit week: Voyage, natures: [Nature]) -> Bool {
+  for item in copy week.floor.items {
+    if item.spot is :hidden(place) and natures.has(item.thread.nature) {
+      return reach(edit week, place) and week.play(:handle(:keep, item.thread.find))
+    }
+  }
+
+  false
+}
+
+fn reach(edit week: Voyage, place: Place) -> Bool {
+  place == week.robot_at or week.play(:sail(place))
+}
+
+test "but following the scents and footprints alone no longer does it" {
+  for number in 1..=30 {
+    week = helpful_week(number, _ => true, has_cat: true)
+    expect (number, ending(week).title) == (number, week.home.situation.story().bleak.title)
+  }
 }
 
 // A save is only a house number and its moves, so a scene that moved, or had other people in it,
