@@ -7,7 +7,7 @@ import ./views/masthead { Masthead }
 import ./views/new_home
 
 // A week is started over only after a yes, or from the dialog that says which week it replaces.
-claim before play.start_again() { dialog.confirm returned true }
+claim before play.start_again(_) { dialog.confirm returned true }
 claim never uses play.start_over except [play.start_again, new_home.NewHome]
 
 view Page() {

@@ -1,5 +1,5 @@
 import test_tabs { css, open_tab }
-import ./steps { open_number_2, sail }
+import ./steps { open_number_2, open_with_cat, sail }
 
 with test_tabs
 
@@ -10,6 +10,16 @@ test "a first visit says what to do, and has a guide" {
   expect tab.has_text(css("dialog"), "You have 6 bars of charge a day.")
   tab.click("Set sail")
   expect tab.count(css("dialog")) == 0
+}
+
+test "Monday's introduction and the guide speak of the cat only if there is one" {
+  has_cat = each(true, false)
+  tab = if has_cat { open_with_cat(2) } else { open_number_2() }
+  expect tab.has_text(css("aside"), "There is also a cat") == has_cat
+  tab.click("How to play")
+  for rule in ["the last thing that you pushed", "Find its lair", "costs 1 more"] {
+    expect tab.has_text(css("dialog"), rule) == has_cat
+  }
 }
 
 test "the legend names both giants" {
@@ -57,6 +67,11 @@ test "nothing breaks under random clicks" {
   open_number_2().run_random_steps(60)
 }
 
+test "nor does it with a cat" {
+  set_time_limit(120s)
+  open_with_cat(2, moves: [:sail(:fridge)]).run_random_steps(60)
+}
+
 test "a small journal opens at its preface, and then follows the latest entry" {
   tab = open_number_2()
   tab.resize(360, 740)
@@ -67,7 +82,7 @@ test "a small journal opens at its preface, and then follows the latest entry" {
 }
 
 test "the whole game is in sight on a small laptop" {
-  tab = open_number_2()
+  tab = if each(true, false) { open_with_cat(2) } else { open_number_2() }
   tab.resize(1366, 650)
   book = tab.bounding_box(css(".book"))
   expect book.y + book.height <= 650.0

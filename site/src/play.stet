@@ -16,6 +16,7 @@ live saved = storage.slot("voyage", Record { house: @first_house })
 pub live so_far = (@saved.value, @saved.is_unreadable)
 pub live is_save_unreadable = @saved.is_unreadable
 pub live house = @saved.value.house
+pub live has_cat = @saved.value.has_cat
 pub live has_begun = not @saved.value.moves.is_empty()
 pub live week = @saved.value.replay()
 pub live guess = if @week.phase == :over { @saved.value.guess } else { none }
@@ -65,13 +66,13 @@ pub fn propose(answer: Theory) {
   @saved.change(it => if it == before { it.guess = answer })
 }
 
-pub fn start_over(number: HouseNumber) {
+pub fn start_over(number: HouseNumber, with_cat: Bool) {
   order.stop()
   @under_way = none
-  @saved.set(Record { house: number })
+  @saved.set(Record { house: number, has_cat: with_cat })
 }
 
-pub fn start_again() { start_over(@house) }
+pub fn start_again(with_cat: Bool) { start_over(@house, with_cat) }
 
 // A household that's going through something other than this one is.
 pub fn suggest_house() -> HouseNumber {

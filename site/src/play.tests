@@ -1,10 +1,13 @@
 import json
 import test_tabs { BrowserTab, css, open_blank_tab, open_tab, wait }
-import ./steps { charge, entries, idle_days, next_morning, open_number_2, sail }
+import ./steps {
+  charge, entries, idle_days, next_morning, open_number_2, open_with_cat, sail, shows_cat,
+}
 
 with test_tabs
 
 const number_field = "House number, from 1 to 9999"
+const cat_field = "With a cat, for a harder week"
 const damaged = `{"house":-4}`
 
 test "a reload keeps the week" {
@@ -70,7 +73,7 @@ test "agreeing to end Monday doesn't end the Tuesday that another tab has reache
 }
 
 // All that a player can leave half done to a week.
-type Errand = passage | question | guess | replay
+type Errand = passage | question | guess | replay | adoption
 
 test "nothing that's begun in one week is finished in the week that another tab has saved" {
   set_time_limit(120s)
@@ -78,6 +81,7 @@ test "nothing that's begun in one week is finished in the week that another tab 
   newer = each(
     Record { house: 2, moves: [:sail(:shoes)] },
     Record { house: 2, moves: idle_days(3) },
+    Record { house: 2, has_cat: true },
     Record { house: 1 },
     Record { house: 1, moves: idle_days(7) },
     Record { house: 1, moves: idle_days(7), guess: Theory { situation: :baby, lead: :slippers } },
@@ -92,13 +96,16 @@ test "nor does it replace a save that has become unreadable since" {
 }
 
 fn expect_kept_despite(errand: Errand, newer_save: Str) {
-  moves = idle_days(if errand is :guess | :replay { 7 } else { 0 })
+  moves = idle_days(if errand is :guess | :replay | :adoption { 7 } else { 0 })
   tab = open_number_2(moves: moves, has_motion: errand == :passage)
   match errand {
     :passage => sail(tab, "Four Pillars")
     :question => tab.click("End the day")
     :guess => for answer in ["A move", "Old Stripes"] { tab.click(answer) }
     :replay => for step in ["A move", "Old Stripes", "Look up", "Live this week again"] {
+      tab.click(step)
+    }
+    :adoption => for step in ["A move", "Old Stripes", "Look up", "Try this house with a cat"] {
       tab.click(step)
     }
   }
@@ -143,6 +150,56 @@ test "the suggested household has a different story, and moving in goes there" {
   expect Household(number).situation != :move
   tab.click("Move in")
   expect tab.is_visible("No. {number}: change household")
+}
+
+test "a first visit has no cat, and the household dialog gives one or takes it away" {
+  tab = open_tab("/")
+  expect not shows_cat(tab)
+  for wants_cat in [true, false] {
+    tab.click(css(".tools button:last-child"))
+    expect tab.is_checked(cat_field) != wants_cat
+    tab.type(number_field, "2")
+    tab.click(cat_field)
+    tab.click("Move in")
+    expect shows_cat(tab) == wants_cat
+    expect tab.stored(:local, "voyage") == json.encode(Record { house: 2, has_cat: wants_cat })
+  }
+}
+
+test "an old save has no cat, and its last screen offers one, after asking" {
+  tab = open_with_save(`{"house":2,"moves":[{"sail":"plant"}]}`)
+  expect not shows_cat(tab)
+  tab.click("Push into view: the Brass Tooth")
+  for _ in 0..7 { next_morning(tab) }
+  for step in ["A move", "Old Stripes", "Look up"] { tab.click(step) }
+  expect tab.has_text(css("#monday .truth"), "Robin came across the key")
+
+  (story, save) = (tab.texts(css("article")), tab.stored(:local, "voyage"))
+  tab.click("Try this house with a cat")
+  expect tab.has_text(css("dialog"), "Live this week again, with a cat?")
+  tab.click("Keep the story")
+  expect tab.texts(css("article")) == story and tab.stored(:local, "voyage") == save
+
+  tab.click("Try this house with a cat")
+  tab.click("Start again")
+  expect_monday_with_cat(tab)
+  tab.reload()
+  expect_monday_with_cat(tab)
+  expect_monday_with_cat(open_tab("/"))
+}
+
+test "living a week again keeps its cat" {
+  tab = open_with_cat(2, moves: idle_days(7))
+  for step in ["A move", "Old Stripes", "Look up"] { tab.click(step) }
+  expect shows_cat(tab) and not tab.is_visible("Try this house with a cat")
+  tab.click("Live this week again")
+  tab.click("Start again")
+  expect_monday_with_cat(tab)
+}
+
+fn expect_monday_with_cat(tab: BrowserTab) {
+  expect shows_cat(tab) and tab.is_visible("No. 2: change household")
+  expect tab.texts(css("li[aria-current=true]")) == ["Mon"] and charge(tab) == "Charge: 6 of 6"
 }
 
 test "a save can't cheat" {

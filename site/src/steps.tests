@@ -1,6 +1,7 @@
 // Steps that the page tests share.
 import json
 import test_tabs { BrowserTab, css, open_blank_tab }
+import ./rules/household { HouseNumber }
 import ./rules/record { Record }
 import ./rules/voyage { Move }
 
@@ -10,8 +11,17 @@ import ./rules/voyage { Move }
 //
 // Without motion, the robot arrives at once.
 pub fn open_number_2(moves: List<Move> = [], has_motion: Bool = false) -> BrowserTab {
+  open_week(Record { house: 2, moves }, has_motion: has_motion)
+}
+
+// The lair is the Humming Glacier at number 2, and the Velvet Cavern at number 17.
+pub fn open_with_cat(house: HouseNumber, moves: List<Move> = []) -> BrowserTab {
+  open_week(Record { house, has_cat: true, moves })
+}
+
+fn open_week(record: Record, has_motion: Bool = false) -> BrowserTab {
   tab = open_blank_tab()
-  tab.store(:local, "voyage", json.encode(Record { house: 2, moves }))
+  tab.store(:local, "voyage", json.encode(record))
   tab.set_reduced_motion(not has_motion)
   tab.visit("/")
   tab.set_frame_rate(4)
@@ -37,3 +47,5 @@ pub fn next_morning(tab: BrowserTab) {
 pub fn entries(tab: BrowserTab) -> List<Text> { tab.texts(css(".entry")) }
 
 pub fn charge(tab: BrowserTab) -> Text { tab.name_of(css(".battery")) }
+
+pub fn shows_cat(tab: BrowserTab) -> Bool { tab.count(css("header .cat")) == 1 }

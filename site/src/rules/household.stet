@@ -89,8 +89,6 @@ fn Household.places_to_lose(self, thread: Thread) -> List<Place> {
   Place.all.filter(place => place != :dock and place.stands_on(thread.lost_on))
 }
 
-pub fn Household.has_cat(self) -> Bool { @lair is not none }
-
 pub fn Household.person(self, role: Role) -> read Person {
   if role == :lead { @lead } else { @partner }
 }

@@ -41,24 +41,25 @@ pub view Finale(guess: Theory) {
     </section>
     <footer>
       <p>"This is one of three ways that the week could have ended."</p>
-      <button on.click={live_again()}>"Live this week again"</button>
+      <button on.click={live_again(play.has_cat)}>"Live this week again"</button>
+      if not play.has_cat { <button on.click={live_again(true)}>"Try this house with a cat"</button> }
       <button class="primary" on.click={@is_moving = true}>"Try another household"</button>
     </footer>
   </article>
   if @is_moving { <NewHome on.close={@is_moving = false}/> }
 }
 
-action live_again() {
+action live_again(with_cat: Bool) {
   skip if running
 
   is_agreed = await dialog.confirm(
-    "Live this week again?",
+    if with_cat { "Live this week again, with a cat?" } else { "Live this week again?" },
     detail: "The finished story will be replaced by a new Monday at No. {play.house}.",
     accept: "Start again",
     decline: "Keep the story",
     is_destructive: true,
   )
-  if is_agreed { play.start_again() }
+  if is_agreed { play.start_again(with_cat) }
 }
 
 // The question is about one story, so it goes if another tab saves a different week.

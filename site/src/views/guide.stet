@@ -1,6 +1,8 @@
 // What a new player needs to know.
 import icons { Icon }
 import widgets/dialog
+import ../play
+import ../rules/cat
 import ../rules/floor { bin_size, hold_size }
 import ../rules/geography { full_charge }
 import ../rules/giants { Giant }
@@ -35,6 +37,12 @@ pub view Preface() {
       <span class="mark">"?"</span>
       " for what they've lost. Your finds will change their story."
     </p>
+    if play.has_cat {
+      <p>
+        <b>"There is also a cat, "</b>
+        "and it steals what you push into view. “How to play” has its rules."
+      </p>
+    }
   </aside>
 }
 
@@ -69,8 +77,29 @@ pub view Guide(on.close) {
         "and it stays in the bin until that's emptied into the trash on {trash_day.title}. But "
         "{bin_size} things will jam the bin, and then it's tipped out in front of the giants."
       </li>
+      if play.has_cat { <CatRules/> }
       <li><b>"After Sunday, "</b> "say what you think was going on, and read what really was."</li>
     </ul>
     <footer><button class="primary" on.click={on.close()}>"Set sail"</button></footer>
   </dialog.Dialog>
+}
+
+view CatRules() {
+  <li>
+    <b>"Beware the cat, "</b>
+    "which the robot calls {cat.grand}. Each dusk, before the bin is emptied or anyone looks, it "
+    "takes the last thing that you pushed that day and that's still in view, so anything can be a "
+    "decoy. It passes over what's at its lair or at the rings of the day's drama."
+  </li>
+  <li>
+    <b>"Find its lair, "</b>
+    "where it hides what it takes. That's on nobody's round, and the chart marks it once you've "
+    "heard it from the same room. Unless you see a theft at the dock, the chart keeps the thing "
+    "where you left it until you land there or at the lair."
+  </li>
+  <li>
+    <b>"Land at the lair, "</b>
+    "and the cat rides you until dusk. Every later sailing that day costs {cat.surcharge} more. "
+    "Ending the day is still free, and the cat still steals."
+  </li>
 }

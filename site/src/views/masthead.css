@@ -10,6 +10,7 @@ li[aria-current="true"] { background: var(--gold); color: var(--ink); font-weigh
 
 .giants li { display: flex; align-items: center; gap: 0.3rem }
 .tools { display: flex; gap: 0.4rem }
+.cat { display: flex; align-items: center; gap: 0.25rem; color: var(--gold); font-size: 0.9rem }
 
 .battery { display: flex; align-items: center; gap: 3px; color: var(--gold) }
 .battery span { width: 0.6rem; height: 1.1rem; border: 1px solid; border-radius: 2px; transition: background 0.4s }
@@ -17,6 +18,11 @@ li[aria-current="true"] { background: var(--gold); color: var(--ink); font-weigh
 
 button { border: 1px solid #f5ebd055; color: var(--paper); background: none }
 button:hover { background: #f5ebd022 }
+
+/* The title gives up the room that the cat takes, so that the header stays on one line. */
+@media (height >= 760px) and (width >= 1200px) {
+  h1:has(+ .cat) { font-size: 1.4rem }
+}
 
 @media (height < 760px), (width < 1200px) {
   header { column-gap: 0.5rem }
@@ -27,6 +33,7 @@ button:hover { background: #f5ebd022 }
 
 @media (width < 600px) {
   h1 { width: 100% }
+  h1:has(+ .cat) { width: calc(100% - 3.4rem) }
   ol, ul { margin-right: auto }
   ol, .battery { order: 1 }
   button { padding-inline: 0.4rem }

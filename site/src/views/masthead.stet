@@ -11,6 +11,11 @@ pub view Masthead() {
 
   <header id="masthead">
     <h1><i>"Voyages of the "</i>"Floor Sweeper"</h1>
+    if play.has_cat {
+      <span class="cat" role="img" aria-label="This household has a cat">
+        <Icon name={icons.cat}/>"Cat"
+      </span>
+    }
     if play.week.phase != :over {
       <ul class="giants" aria-label="The giants">
         for giant in play.week.home.cast.both() {

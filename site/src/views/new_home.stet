@@ -5,9 +5,10 @@ import ../rules/household { HouseNumber }
 
 pub view NewHome(on.close) {
   var house: HouseNumber? = play.suggest_house()
+  var wants_cat = play.has_cat
 
   fn move_in() {
-    play.start_over(@house else return)
+    play.start_over(@house else return, @wants_cat)
     on.close()
   }
 
@@ -19,6 +20,10 @@ pub view NewHome(on.close) {
         "This replaces your week at No. {play.house}."
       </p>
       <label>"House number, from 1 to 9999" <input inputmode="numeric" value={edit @house}/></label>
+      <label>
+        <input type="checkbox" checked={edit @wants_cat}/>
+        "With a cat, for a harder week"
+      </label>
       <footer>
         <button type="button" on.click={on.close()}>"Stay here"</button>
         <button class="primary" disabled={@house is none}>"Move in"</button>
