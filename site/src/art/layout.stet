@@ -63,6 +63,9 @@ pub table berth(place: Place) -> Point {
   :boxes        => Point(758, 480)
 }
 
+// Where the cat lies if a place is its lair, clear of the finds that are charted there.
+pub fn perch(lair: Place) -> Point { Point(site(lair).x - 26.0, site(lair).y - 12.0) }
+
 // The corners of the whole floor, clockwise from the hall's top left.
 pub fn outline() -> List<Point> {
   hall = walls(:hall)

@@ -6,13 +6,20 @@ import ../rules/geography { Day, Place }
 import ../rules/giants { Giant }
 import ../rules/journal { Journal }
 import ./ink { Ink, circle }
+import ./kraken
 import ./landmarks
 import ./layout
 import ./trinkets
 
 const pencil = "#85735a"
 
-pub data Landmark { key place: Place, is_charted: Bool, regulars: List<Giant>, left: List<Find> }
+pub data Landmark {
+  key place: Place,
+  is_charted: Bool,
+  is_lair: Bool,
+  regulars: List<Giant>,
+  left: List<Find>,
+}
 
 // `calls` are the places that the robot has called at today, in order.
 pub data Survey { marks: List<Landmark>, calls: List<Place> }
@@ -21,6 +28,7 @@ pub fn Survey.new(log: Journal, day: Day) -> Survey {
   marks = Place.all.filter(place => place.stands_on(day)).map(place => Landmark {
     place,
     is_charted: log.has_charted(place),
+    is_lair: log.lair() == place,
     regulars: log.regulars_at(place),
     left: log.left_at(place),
   })
@@ -37,6 +45,11 @@ pub fn Survey.draw(self, quill: Ink) {
       if not mark.is_charted { quill.pen.stroke_style = pencil }
       landmarks.draw(Ink { ..quill, is_sketch: not mark.is_charted }, mark.place)
     })
+
+    if mark.is_lair {
+      perch = layout.perch(mark.place)
+      kraken.on_chart(quill, perch, () => kraken.draw_cushion(quill))
+    }
 
     for i, find in mark.left {
       quill.at(site.x + 44.0 - 24.0 * F64(i), site.y + 12.0, () => draw_token(quill, find))

@@ -1,11 +1,21 @@
-// The things on the chart that move: the robot, the day's tremors, and marks where something fell.
+// The things on the chart that move: the robot, the cat, the day's tremors, and marks where
+// something fell.
 import browser
 import ../rules/geography { Place, Room }
 import ../rules/journal { Rumor }
 import ./ink { Ink, circle }
+import ./kraken
 import ./layout { Point, Pose }
 
-pub data Traffic { robot: Pose, epicenter: Place?, rumors: List<Rumor>, seconds: F64 }
+// `lair` is none until the robot knows where that is.
+pub data Traffic {
+  robot: Pose,
+  lair: Place?,
+  is_cat_aboard: Bool,
+  epicenter: Place?,
+  rumors: List<Rumor>,
+  seconds: F64,
+}
 
 pub fn Traffic.draw(self, quill: Ink) {
   if @epicenter is some(place) { draw_tremors(quill, layout.site(place), @seconds) }
@@ -20,6 +30,16 @@ pub fn Traffic.draw(self, quill: Ink) {
   }
 
   quill.at(@robot.at.x, @robot.at.y, () => draw_robot(quill, @seconds), turns: @robot.turns)
+
+  // The cat stays upright, however the robot turns under it.
+  swish = (1.8 * @seconds).sin()
+  if @is_cat_aboard {
+    seat = Point(@robot.at.x - 2.0, @robot.at.y + 11.0)
+    kraken.on_chart(quill, seat, () => kraken.draw_sitting(quill, swish), scale: 0.42)
+  } else if @lair is some(lair) {
+    perch = layout.perch(lair)
+    kraken.on_chart(quill, Point(perch.x, perch.y - 2.0), () => kraken.draw_lying(quill, swish))
+  }
 }
 
 table rumor_spot(room: Room) -> Point {

@@ -6,6 +6,7 @@ import ../rules/giants { Giant }
 import ../rules/voyage { Voyage }
 import ./feet
 import ./ink { Ink, block, circle, oval }
+import ./kraken
 import ./scenery
 import ./trinkets
 
@@ -14,12 +15,17 @@ pub const height = 260.0
 
 const horizon = 170.0
 
+// The cat is seen at its lair only as it climbs aboard, which it does at once.
+pub type Rider = nobody | boarding | aboard
+
 pub data Vista {
   place: Place,
   present: List<Giant>,
   are_at_odds: Bool,
   hidden: List<Find>,
   in_view: List<Find>,
+  is_lair: Bool,
+  rider: Rider,
   is_dusk: Bool,
 }
 
@@ -28,6 +34,8 @@ pub fn Vista.new(week: Voyage) -> Vista {
   claim result.place == week.robot_at
   claim result.hidden == week.floor.finds_in(:hidden(week.robot_at))
   claim result.in_view == week.floor.finds_in(:in_view(week.robot_at))
+  claim result.is_lair == (week.home.lair == week.robot_at)
+  claim (result.rider != :nobody) == week.is_cat_aboard
   claim result.present.is_empty() or (week.phase == :daylight and week.scene.place == week.robot_at)
 
   // At a scene, it has the feet of just those who are in it.
@@ -49,8 +57,17 @@ pub fn Vista.new(week: Voyage) -> Vista {
     are_at_odds: has_scene and week.scene.company == :at_odds,
     hidden: week.floor.finds_in(:hidden(place)),
     in_view: week.floor.finds_in(:in_view(place)),
+    is_lair: week.home.lair == place,
+    rider: rider_in(week),
     is_dusk,
   }
+}
+
+fn rider_in(week: Voyage) -> Rider {
+  if not week.is_cat_aboard { return :nobody }
+  entries = week.journal.entries
+  latest = entries.find_last_where(entry => entry.note is :landfall(_) | :boarded)
+  if latest is some(i) and entries[i].note == :boarded { :boarding } else { :aboard }
 }
 
 pub fn Vista.draw(self, quill: Ink) {
@@ -66,9 +83,19 @@ pub fn Vista.draw(self, quill: Ink) {
 
   if @is_dusk { quill.wash("#141a4480", block(0, 0, width, height)) }
   draw_darkness(quill)
-  for i, find in @hidden { draw_find(quill, find, 215.0 + 46.0 * F64(i), 192, 0.7) }
-  for i, find in @in_view { draw_find(quill, find, 240.0 + 62.0 * F64(i), 226, 1.0) }
+  if @is_lair {
+    quill.at(174, 246, () => kraken.draw_cushion(quill), scale: 0.8)
+  }
+
+  left = if @is_lair { 250.0 } else { 215.0 }
+  for i, find in @hidden { draw_find(quill, find, left + 46.0 * F64(i), 192, 0.7) }
+  for i, find in @in_view { draw_find(quill, find, left + 25.0 + 62.0 * F64(i), 226, 1.0) }
   quill.at(80, 240, () => draw_robot(quill))
+  match @rider {
+    :nobody => {}
+    :boarding => quill.at(174, 240, () => kraken.draw_climbing(quill))
+    :aboard => quill.at(94, 198, () => kraken.draw_sitting(quill, 0))
+  }
 }
 
 // The colors of a room's wall and floor.

@@ -63,8 +63,14 @@
 [aria-current="true"] .ribbon { background: var(--ink); color: var(--paper); font-weight: 700 }
 
 .tags { display: flex; gap: 0.2em }
+
+/* The robot stops just below these two labels, so their tags make way for it and its rider. */
+:is(#to-sofa, #to-dining_table)[aria-current="true"] .tags { align-self: start }
+
 .fare { display: flex; align-items: center; padding-inline: 0.2em 0.4em; border-radius: 1em; background: #faf3dfcc; font-weight: 700 }
 .fare :global(svg) { width: 1em; height: 1em; fill: var(--gold) }
+.lair { display: flex; padding: 0.15em 0.35em; border-radius: 1em; background: #e08a36 }
+.lair :global(svg) { width: 1em; height: 1em }
 
 @container (width < 600px) {
   .destination { padding-top: 6.8cqw; font-size: 2.3cqw; line-height: 1 }

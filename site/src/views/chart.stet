@@ -4,6 +4,7 @@ import ../art/layout
 import ../art/survey { Landmark, Survey }
 import ../art/traffic { Traffic }
 import ../play
+import ../rules/cat
 import ../words/prose { capitalized, listed }
 import ./canvas { Canvas }
 import ./guide { Footprints }
@@ -11,10 +12,13 @@ import ./guide { Footprints }
 pub view Chart() {
   live known = Survey(play.week.journal, play.week.day)
   live rumors = play.week.journal.rumors()
+  live lair = play.week.journal.lair()
   live is_daylight = play.week.phase == :daylight
   live epicenter = if @is_daylight { play.week.journal.epicenter(play.week.day) } else { none }
   live moving = Traffic {
     robot: play.pose,
+    lair: @lair,
+    is_cat_aboard: play.week.is_cat_aboard,
     epicenter: @epicenter,
     rumors: @rumors,
     seconds: play.seconds,
@@ -53,6 +57,10 @@ view Destination(mark: Landmark) {
           <span class="sr-only">"Charge needed: "</span>
           "{play.week.fare_to(mark.place)}"
         </span>
+      }
+      if mark.is_lair {
+        <span class="lair"><Icon name={icons.paw_print}/></span>
+        <span class="sr-only">"The lair of {cat.grand}"</span>
       }
       for giant in mark.regulars {
         <Footprints giant={giant}/>

@@ -1,5 +1,6 @@
 import test_tabs { BrowserTab, TestColor, css, wait }
-import ../steps { charge, end_day, entries, next_morning, open_number_2, sail }
+import ../rules/geography { Place }
+import ../steps { charge, end_day, entries, next_morning, open_number_2, open_with_cat, sail }
 
 with test_tabs
 
@@ -101,6 +102,96 @@ test "a day isn't thrown away without asking" {
   tab.click("Keep exploring")
   wait(3s)
   expect tab.is_visible("Choose a place on the chart.")
+}
+
+// Whether the chart has a find's white token at a place.
+fn has_token(tab: BrowserTab, place: Place) -> Bool {
+  site = layout.site(place)
+  color(tab, "#survey", site.x + 44.0, site.y - 2.0) == TestColor { r: 255, g: 250, b: 234, a: 255 }
+}
+
+fn is_ginger(tab: BrowserTab, x: F64, y: F64) -> Bool {
+  fur = color(tab, "#traffic", x, y)
+  fur.a == 255 and fur.r > 2 * fur.b + 60
+}
+
+fn marks_lair(tab: BrowserTab) -> Bool { tab.has_text(css(".chart"), "The lair of") }
+
+fn speaks_of_cat(tab: BrowserTab) -> Bool { tab.has_text(css(".pages"), "Kraken") }
+
+test "a thing that's stolen unseen stays on the chart until the robot goes back for it" {
+  tab = open_with_cat(2)
+  sail(tab, "Lone Tree")
+  tab.click("Push into view: the Brass Tooth")
+  end_day(tab)
+  expect entries(tab).last() == "At dusk the treads went to and fro, and stopped for nothing."
+  expect has_token(tab, :plant) and not speaks_of_cat(tab)
+  tab.click("Wake on Tuesday")
+  sail(tab, "Lone Tree")
+  expect entries(tab).last()
+    == "I searched the spot where I had left it, but the Brass Tooth has gone."
+  expect not has_token(tab, :plant) and not has_token(tab, :fridge)
+  expect not marks_lair(tab) and not is_ginger(tab, 717, 106) and not speaks_of_cat(tab)
+
+  for _ in 0..6 { next_morning(tab) }
+  for step in ["A move", "Old Stripes", "Look up"] { tab.click(step) }
+  expect tab.texts(css("#monday .truth")).last()
+    == "The cat took the key to the new house from beside the houseplant, and hid it under the fridge."
+  expect tab.texts(css(".glossary tbody tr"))[1]
+    .starts_with("The Brass Tooth The key to the new house The cat hid it under the fridge.")
+}
+
+test "the cat is heard and charted at its lair, gives up its hoard, and rides until dusk" {
+  tab = open_with_cat(2, moves: [:sail(:plant), :handle(:push, :house_key), :dock, :sleep])
+  sail(tab, "Four Pillars")
+  expect entries(tab).last()
+    == "I heard the Whiskered Kraken at the Humming Glacier. It has a motor, and is idling."
+  expect tab.has_text(css("#about-fridge"), "The lair of the Whiskered Kraken") and marks_lair(tab)
+  expect is_ginger(tab, 717, 106) and has_token(tab, :plant) and not has_token(tab, :fridge)
+
+  sail(tab, "Humming Glacier")
+  expect charge(tab) == "Charge: 3 of 6"
+  expect entries(tab).reversed()[..2] == [
+    "Here in the hoard of the Whiskered Kraken, the Brass Tooth has turned up!",
+    "Two lamps opened before me, and the Whiskered Kraken climbed aboard! I ride low in the water.",
+  ]
+  expect tab.texts(css(".underfoot h3")) == ["The Brass Tooth hidden"]
+  expect has_token(tab, :fridge) and not has_token(tab, :plant)
+  expect is_ginger(tab, 713, 222) and not is_ginger(tab, 717, 106) and marks_lair(tab)
+  expect tab.texts(css("#about-dining_table .fare")) == ["Charge needed: 2"]
+  expect tab.texts(css("#about-plant .fare")) == ["Charge needed: 3"]
+
+  tab.click("Push into view: the Brass Tooth")
+  next_morning(tab)
+  expect is_ginger(tab, 717, 106) and not is_ginger(tab, 169, 338) and has_token(tab, :fridge)
+  expect tab.texts(css("#about-plant .fare")) == ["Charge needed: 2"]
+  expect tab.texts(css("#about-shoes .fare")) == ["Charge needed: 1"]
+  for _ in 0..5 { next_morning(tab) }
+  for step in ["A move", "Old Stripes", "Look up"] { tab.click(step) }
+  expect tab.texts(css(".glossary tbody tr"))[1]
+    == "The Brass Tooth The key to the new house Frankie found it on Thursday."
+}
+
+test "a theft at the dock is seen, and one farther down the hall is only heard" {
+  (place, news) = each(
+    (
+      Place.dock,
+      "At dusk, under my very bumper, the Whiskered Kraken seized the Empty Crown and made off.",
+    ),
+    (
+      Place.doormat,
+      "At dusk I heard something being dragged away from the Black Cliff, I know not what.",
+    ),
+  )
+  tab = open_with_cat(17, moves: [:sail(:rug), :handle(:keep, :wedding_ring), :sail(place)])
+  tab.click("Push into view: the Empty Crown")
+  expect has_token(tab, place)
+  end_day(tab)
+  expect tab.texts(css(".news")) == [news]
+  expect has_token(tab, place) == (place == :doormat)
+  tab.click("Wake on Tuesday")
+  sail(tab, "Velvet Cavern")
+  expect tab.texts(css(".underfoot h3")).has("The Empty Crown hidden")
 }
 
 // The color of one layer, at a point in the chart's own units.

@@ -13,14 +13,16 @@ with test_tabs
 
 test "the page shows what the robot knows, and no more" {
   set_time_limit(120s)
-  house = each(1, 2, 17)  // One of each story.
-  moves = random_moves(house, 1)
+
+  // One of each story, and one with a cat.
+  (house, has_cat) = each((1, false), (2, false), (17, false), (2, true))
+  moves = random_moves(house, 1, has_cat: has_cat)
   tab = open_blank_tab()
-  tab.store(:local, "voyage", json.encode(Record { house }))
+  tab.store(:local, "voyage", json.encode(Record { house, has_cat }))
   tab.set_reduced_motion(true)
   tab.visit("/")
   for count in 0..=moves.size {
-    record = Record { house, moves: moves[..count] }
+    record = Record { house, has_cat, moves: moves[..count] }
     tab.store(:local, "voyage", json.encode(record))
     week = record.replay()
     expect entries(tab) == week.journal.entries.map(entry => narrate(entry, week.home.cast))

@@ -42,7 +42,9 @@ pub view Finale(guess: Theory) {
     <footer>
       <p>"This is one of three ways that the week could have ended."</p>
       <button on.click={live_again(play.has_cat)}>"Live this week again"</button>
-      if not play.has_cat { <button on.click={live_again(true)}>"Try this house with a cat"</button> }
+      if not play.has_cat {
+        <button on.click={live_again(true)}>"Try this house with a cat"</button>
+      }
       <button class="primary" on.click={@is_moving = true}>"Try another household"</button>
     </footer>
   </article>

@@ -30,7 +30,7 @@ view Line(entry: Entry) {
     class="entry"
     class.landfall={entry.note is :landfall(_) | :quiet_dusk}
     class.alarm={entry.note is :fall(_, true, _)}
-    class.news={entry.note is :halt(_, _, _, _) | :emptied(_, _)}
+    class.news={entry.note is :halt(_, _, _, _) | :emptied(_, _) | :robbed(_) | :scuffle}
   >
     <span class="sense" data-tip="By {entry.source.sense.name}">
       <SenseMark sense={entry.source.sense}/>

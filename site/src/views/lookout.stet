@@ -1,6 +1,7 @@
 // What the robot sees from where it stands.
 import ../art/vista { Vista }
 import ../play
+import ../rules/cat
 import ../words/prose { capitalized, listed }
 import ./canvas { Canvas }
 
@@ -17,7 +18,14 @@ pub view Lookout() {
 }
 
 fn describe(sight: Vista) -> Text {
-  names = sight.present.map(giant => Text(giant.grand))
+  rider: List<Text> = match sight.rider {
+    :nobody => []
+    :boarding => ["{cat.grand} climbing aboard"]
+    :aboard => ["{cat.grand} aboard"]
+  }
+
+  names = rider
+    + sight.present.map(giant => Text(giant.grand))
     + (sight.hidden + sight.in_view).map(find => Text(find.grand))
   place = capitalized(sight.place.grand)
   if names.is_empty() { "{place}, from the floor" } else { "{place}, with {listed(names)}" }

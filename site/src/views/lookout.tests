@@ -1,5 +1,5 @@
 import test_tabs { BrowserTab, css }
-import ../steps { next_morning, open_number_2, sail }
+import ../steps { next_morning, open_number_2, open_with_cat, sail }
 
 with test_tabs
 
@@ -36,4 +36,30 @@ test "the giants stand back to back when they bicker, and toe to toe when they d
   for _ in 0..2 { next_morning(tab) }
   sail(tab, "Black Cliff")
   expect shows_sock(tab, 514) and not shows_sock(tab, 606)
+}
+
+fn shows_fur(tab: BrowserTab, x: F64, y: F64) -> Bool {
+  scale = tab.bounding_box(css("#vista")).width / vista.width
+  color = tab.color_at(css("#vista"), x * scale, y * scale)
+  (color.r, color.g, color.b) == (0xe0, 0x8a, 0x36)
+}
+
+test "the cat is drawn climbing from its lair, and then on the robot's back until dusk" {
+  tab = open_with_cat(2, moves: [:sail(:dining_table)])
+  expect tab.name_of(css("figure")) == "The Four Pillars, from the floor"
+  sail(tab, "Humming Glacier")
+  expect tab.name_of(css("figure"))
+    == "The Humming Glacier, with the Whiskered Kraken climbing aboard"
+  expect shows_fur(tab, 178, 220) and not shows_fur(tab, 78, 190)
+  sail(tab, "Four Pillars")
+  expect tab.name_of(css("figure")) == "The Four Pillars, with the Whiskered Kraken aboard"
+  expect shows_fur(tab, 78, 190) and not shows_fur(tab, 178, 220)
+  tab.click("End the day")
+  expect tab.name_of(css("figure")) == "The Home Light, from the floor"
+  expect not shows_fur(tab, 78, 190)
+}
+
+test "a cat that's carried back to its lair stays aboard" {
+  tab = open_with_cat(2, moves: [:sail(:fridge), :sail(:dining_table), :sail(:fridge)])
+  expect tab.name_of(css("figure")) == "The Humming Glacier, with the Whiskered Kraken aboard"
 }
