@@ -2,7 +2,6 @@
 import browser
 import random
 import ../rules/geography { Room }
-import ../words/prose { capitalized }
 import ./ink { Ink, block, circle, paper, sepia }
 import ./layout { Point, height, width }
 
@@ -17,16 +16,12 @@ pub fn draw(quill: Ink) {
   quill.stroke("#dcc48c", 18, coast)
   draw_water(quill, coast, edit rng)
   quill.stroke(sepia, 2.2, coast)
-  for room in Room.all {
-    spot = name_spot(room)
-    quill.write(capitalized(room.grand), spot.x, spot.y, 18, color: "#35605f")
-  }
-
   quill.at(890, 150, () => draw_compass(quill))
   age(quill, edit rng)
   draw_border(quill)
 }
 
+// The middle of the line that a room's name is written on.
 pub table name_spot(room: Room) -> Point {
   :hall        => Point(440, 382)
   :living_room => Point(418, 74)

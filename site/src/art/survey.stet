@@ -2,13 +2,15 @@
 // more than the robot does.
 import browser
 import ../rules/finds { Find }
-import ../rules/geography { Day, Place }
+import ../rules/geography { Day, Place, Room }
 import ../rules/giants { Giant }
 import ../rules/journal { Journal }
+import ../words/prose { capitalized }
 import ./ink { Ink, circle }
 import ./kraken
 import ./landmarks
 import ./layout
+import ./sea
 import ./trinkets
 
 const pencil = "#85735a"
@@ -75,6 +77,11 @@ fn draw_wake(quill: Ink, calls: [Place]) {
 
 // The finished chart, with every place inked in and named.
 pub fn draw_atlas(quill: Ink) {
+  for room in Room.all {
+    spot = sea.name_spot(room)
+    quill.write(capitalized(room.grand), spot.x, spot.y, 18, color: "#35605f")
+  }
+
   for place in Place.all {
     site = layout.site(place)
     quill.at(site.x, site.y, () => landmarks.draw(quill, place))

@@ -18,7 +18,13 @@ pub data Traffic {
 }
 
 pub fn Traffic.draw(self, quill: Ink) {
+  swish = (1.8 * @seconds).sin()
   if @epicenter is some(place) { draw_tremors(quill, layout.site(place), @seconds) }
+  if @lair is some(lair) and not @is_cat_aboard {
+    perch = layout.perch(lair)
+    kraken.on_chart(quill, Point(perch.x, perch.y - 2.0), () => kraken.draw_lying(quill, swish))
+  }
+
   for room in Room.all {
     spot = rumor_spot(room)
     rumors = @rumors.filter(rumor => rumor.room == room)
@@ -32,13 +38,9 @@ pub fn Traffic.draw(self, quill: Ink) {
   quill.at(@robot.at.x, @robot.at.y, () => draw_robot(quill, @seconds), turns: @robot.turns)
 
   // The cat stays upright, however the robot turns under it.
-  swish = (1.8 * @seconds).sin()
   if @is_cat_aboard {
     seat = Point(@robot.at.x - 2.0, @robot.at.y + 11.0)
     kraken.on_chart(quill, seat, () => kraken.draw_sitting(quill, swish), scale: 0.42)
-  } else if @lair is some(lair) {
-    perch = layout.perch(lair)
-    kraken.on_chart(quill, Point(perch.x, perch.y - 2.0), () => kraken.draw_lying(quill, swish))
   }
 }
 

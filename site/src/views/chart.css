@@ -17,6 +17,7 @@
   content: "";
   position: absolute;
   inset: 0;
+  z-index: 1;
   border-radius: var(--radius);
   background: radial-gradient(circle at 15% 50%, transparent 5%, #141a44b0 22%);
   opacity: 0;
@@ -25,6 +26,16 @@
 }
 
 .chart.dusk::after { opacity: 1 }
+
+.room {
+  position: absolute;
+  translate: -50% -0.84em;
+  color: #35605f;
+  font-size: 1.875cqw;
+  font-style: italic;
+  line-height: 1;
+  white-space: nowrap;
+}
 
 .destination {
   position: absolute;
@@ -72,9 +83,25 @@
 .lair { display: flex; padding: 0.15em 0.35em; border-radius: 1em; background: #e08a36 }
 .lair :global(svg) { width: 1em; height: 1em }
 
+/* A small chart has larger words. A place's label leaves out "The" so as to fit on one line, between
+   the finds above it and the water where the robot stops. */
 @container (width < 600px) {
-  .destination { padding-top: 6.8cqw; font-size: 2.3cqw; line-height: 1 }
-  .ribbon { width: 14.5cqw; padding-inline: 0; text-align: center; white-space: normal }
-  #to-fridge .ribbon { width: 16cqw }
-  #to-doormat .ribbon { width: 11cqw }
+  .room { font-size: 3.2cqw; color: #1f4645; text-shadow: 0 0 2px var(--paper), 0 0 2px var(--paper) }
+  #room-living_room { margin: -3.3cqw -15.4cqw; padding-inline: 0.3em; border-radius: 1em; background: #ecdcb4 }
+
+  .destination { gap: 0.1cqw; padding-top: 7.5cqw; font-size: 2.3cqw; line-height: 1 }
+  .ribbon { padding: 0 0.15em }
+  .the { display: none }
+  .tags > span { padding-block: 0.05em }
+
+  #to-dock, #to-shoes, #to-doormat { padding-top: 7.9cqw }
+  :is(#to-plant, #to-dining_table, #to-shoes) > span { translate: -1.2cqw }
+  #to-rug > span { translate: 1cqw }
+  #to-sofa .tags { align-self: start }
+  #to-sofa[aria-current="true"] .tags { translate: -1.4cqw }
+  #to-fridge .tags { translate: 2.4cqw }
+  #to-boxes .ribbon { white-space: normal; text-align: center }
+
+  /* Under way, the robot passes over the labels. */
+  #traffic { z-index: 1; pointer-events: none }
 }

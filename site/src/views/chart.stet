@@ -1,10 +1,12 @@
 // The chart, with a button on each place to sail there.
 import icons { Icon }
 import ../art/layout
+import ../art/sea
 import ../art/survey { Landmark, Survey }
 import ../art/traffic { Traffic }
 import ../play
 import ../rules/cat
+import ../rules/geography { Room }
 import ../words/prose { capitalized, listed }
 import ./canvas { Canvas }
 import ./guide { Footprints }
@@ -26,10 +28,25 @@ pub view Chart() {
 
   <section class="chart" class.dusk={not @is_daylight} aria-label="Chart">
     <Canvas id="sea" shown={:sea}/>
+    for room in Room.all { <RoomName room={room}/> }
     <Canvas id="survey" shown={:survey(@known)}/>
     <Canvas id="traffic" shown={:traffic(@moving)}/>
     for mark in @known.marks { <Destination mark={mark}/> }
   </section>
+}
+
+// This isn't painted with the sea, so that it can be larger on a small chart.
+view RoomName(room: Room) {
+  live spot = sea.name_spot(room)
+
+  <span
+    class="room"
+    id="room-{room.name}"
+    style.left="{100.0 * @spot.x / layout.width}%"
+    style.top="{100.0 * @spot.y / layout.height}%"
+  >
+    {capitalized(room.grand)}
+  </span>
 }
 
 view Destination(mark: Landmark) {
@@ -49,7 +66,7 @@ view Destination(mark: Landmark) {
     aria-current={@is_here}
     on.click={play.order(:sail(mark.place))}
   >
-    <span class="ribbon">{capitalized(mark.place.grand)}</span>
+    <span class="ribbon"><span class="the">"The"</span>{mark.place.grand["the".size..]}</span>
     <span class="tags" id="about-{mark.place.name}">
       if @is_in_range {
         <span class="fare">

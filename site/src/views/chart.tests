@@ -1,5 +1,9 @@
-import test_tabs { BrowserTab, TestColor, css, wait }
+import json
+import test_tabs { BoundingBox, BrowserTab, TestColor, css, wait }
+import ../art/layout { Point }
 import ../rules/geography { Place }
+import ../rules/record { Record }
+import ../rules/voyage { Move }
 import ../steps { charge, end_day, entries, next_morning, open_number_2, open_with_cat, sail }
 
 with test_tabs
@@ -192,6 +196,79 @@ test "a theft at the dock is seen, and one farther down the hall is only heard" 
   tab.click("Wake on Tuesday")
   sail(tab, "Velvet Cavern")
   expect tab.texts(css(".underfoot h3")).has("The Empty Crown hidden")
+}
+
+// On Friday at No. 2, every place has been visited and has its tags, and the cat is at its lair.
+fn tour() -> List<Move> {
+  days: List<List<Place>> = [
+    [:plant, :sofa, :rug],
+    [:shoes, :doormat, :dining_table],
+    [:bed, :laundry, :bath],
+    [:desk, :boxes],
+  ]
+  days.flat_map(calls => calls.map(place => Move.sail(place)) + [Move.dock, :sleep])
+}
+
+test "on a phone, no label covers the robot, a find, a room's name or another label" {
+  set_time_limit(120s)
+  width = each(360, 390)
+  tab = open_with_cat(2, moves: tour())
+  tab.resize(width, 800)
+  for place in Place.all {
+    moves: List<Move> = if place == :dock { [] } else { [:sail(place)] }
+    tab.store(:local, "voyage", json.encode(Record {
+      house: 2,
+      has_cat: true,
+      moves: tour() + moves,
+    }))
+
+    expect tab.attribute(css("#to-{place.name}"), "aria-current") == "true"
+
+    // The robot where it stands, and four finds at every place.
+    var discs: List<(Point, F64)> = [(layout.berth(place), 21.0)]
+    for site in Place.all.map(layout.site) {
+      for i in 0..4 {
+        discs.push((Point(site.x + 44.0 - 24.0 * F64(i), site.y + 12.0), 17.0))
+      }
+    }
+
+    labels = boxes_on_chart(tab, ".ribbon, .tags, .room").filter(box => box.width > 0.0)
+    for i, label in labels {
+      covered = discs.filter(((center, radius)) => distance(center, label) < radius)
+      expect covered == []
+      expect labels[..i].filter(other => other.overlaps(label)) == []
+    }
+  }
+}
+
+test "on a phone, the rooms' names are 12 pixels high, and on the chart" {
+  tab = open_number_2()
+  tab.resize(390, 800)
+  expect tab.texts(css(".room")) == [
+    "The Long Strait", "The Sea of Repose", "The Gulf of Crumbs", "The Snoring Sound",
+    "The Bay of Mists", "The Forgotten Reach",
+  ]
+  for name in tab.bounding_boxes(css(".room")) { expect name.height >= 12.0 }
+  for name in boxes_on_chart(tab, ".room") {
+    expect name.y > 12.0 and name.y + name.height < layout.height - 12.0
+  }
+}
+
+// In the chart's own units.
+fn boxes_on_chart(tab: BrowserTab, selector: Str) -> List<BoundingBox> {
+  chart = tab.bounding_box(css(".chart"))
+  scale = layout.width / chart.width
+  tab.bounding_boxes(css(selector)).map(box => BoundingBox {
+    x: (box.x - chart.x) * scale,
+    y: (box.y - chart.y) * scale,
+    width: box.width * scale,
+    height: box.height * scale,
+  })
+}
+
+fn distance(point: Point, box: BoundingBox) -> F64 {
+  nearest = Point(point.x.clamp(box.x, box.x + box.width), point.y.clamp(box.y, box.y + box.height))
+  point.distance_to(nearest)
 }
 
 // The color of one layer, at a point in the chart's own units.
