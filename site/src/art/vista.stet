@@ -89,7 +89,10 @@ pub fn Vista.draw(self, quill: Ink) {
 
   left = if @is_lair { 250.0 } else { 215.0 }
   for i, find in @hidden { draw_find(quill, find, left + 46.0 * F64(i), 192, 0.7) }
-  for i, find in @in_view { draw_find(quill, find, left + 25.0 + 62.0 * F64(i), 226, 1.0) }
+  for i, find in @in_view {
+    draw_find(quill, find, left + 25.0 + 62.0 * F64(i), 226, 1.0)
+  }
+
   quill.at(80, 240, () => draw_robot(quill))
   match @rider {
     :nobody => {}

@@ -8,4 +8,4 @@ pub const grand = "the Whiskered Kraken"
 pub const surcharge = 1
 
 // At this day's dusk, the cat took a thing from where it lay in view, and hid it at the lair.
-pub data Theft { day: Day, find: Find, from: Place }
+pub data Theft { day: Day, find: Find, from: Place, lair: Place }

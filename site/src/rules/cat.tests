@@ -29,19 +29,19 @@ test "it passes over what lies at the day's scene" {
   var week = week_with_cat(2)
   play_all(edit week, [Move.sail(:plant), :handle(:keep, :house_key)] + push_button)
   play_all(edit week, [:sail(:sofa), :handle(:push, :house_key), :dock])
-  expect week.thefts == [Theft { day: :monday, find: :button, from: :rug }]
+  expect week.thefts == [Theft { day: :monday, find: :button, from: :rug, lair: :fridge }]
   expect spot_of(week, :house_key) == found_by(:partner, :sofa, :monday)
 }
 
 test "it passes over what has been picked up again, and counts a second push as the later" {
   var week = week_with_cat(2)
   play_all(edit week, push_key + push_button + [Move.handle(:keep, :button), :dock])
-  expect week.thefts == [Theft { day: :monday, find: :house_key, from: :plant }]
+  expect week.thefts == [Theft { day: :monday, find: :house_key, from: :plant, lair: :fridge }]
 
   week = week_with_cat(2)
   play_all(edit week, push_key + push_button + [Move.sail(:plant), :handle(:keep, :house_key)])
   play_all(edit week, [:sail(:bed), :handle(:push, :house_key), :dock])
-  expect week.thefts == [Theft { day: :monday, find: :house_key, from: :bed }]
+  expect week.thefts == [Theft { day: :monday, find: :house_key, from: :bed, lair: :fridge }]
 }
 
 test "it has no interest in what was pushed yesterday" {
@@ -50,7 +50,7 @@ test "it has no interest in what was pushed yesterday" {
   play_all(edit week, [:handle(:keep, :button), :sail(:shoes), :handle(:push, :house_key)])
   play_all(edit week, [:handle(:push, :button)])
   idle_until(edit week, :sunday)
-  expect week.thefts == [Theft { day: :monday, find: :button, from: :shoes }]
+  expect week.thefts == [Theft { day: :monday, find: :button, from: :shoes, lair: :fridge }]
   expect spot_of(week, :house_key) == Spot.in_view(:shoes)
 }
 
@@ -60,7 +60,7 @@ test "it steals before a jammed bin is tipped out, and takes nothing of that" {
   play_all(edit week, [:sail(:rug), :handle(:swallow, :button), :dock, :sleep])
   play_all(edit week, [:sail(:laundry), :handle(:swallow, :coin)])
   play_all(edit week, [:sail(:bed), :handle(:push, :seed_packet), :dock])
-  expect week.thefts == [Theft { day: :tuesday, find: :seed_packet, from: :bed }]
+  expect week.thefts == [Theft { day: :tuesday, find: :seed_packet, from: :bed, lair: :fridge }]
   expect week.floor.finds_in(found_by(:partner, :dock, :tuesday))
     == [Find.button, :house_key, :coin]
 }
@@ -100,7 +100,7 @@ test "in any week, the thefts are those of a plain model" (number: HouseNumber, 
     if move is :handle(deed, find) {
       left_out.retain(chance => chance.find != find)
       if deed == :push {
-        left_out.push(Theft { day: week.day, find, from: week.robot_at })
+        left_out.push(Theft { day: week.day, find, from: week.robot_at, lair })
       }
     }
 

@@ -146,7 +146,7 @@ pub fn Floor.let_cat_steal(
       :in_view(from) = item.spot else continue
       if item.thread.find == find and from != lair and from != scene.place {
         item.spot = :hidden(lair)
-        return Theft { day, find, from }
+        return Theft { day, find, from, lair }
       }
     }
   }

@@ -50,6 +50,16 @@ pub spec fn is_stolen(was: Spot, now: Spot) -> Bool {
   was != :not_yet_lost and now != was and now is :hidden(_)
 }
 
+pub spec fn steals_at_most_one(before: Floor, after: Floor) -> Bool {
+  every i, one in before.items {
+    every j, other in before.items {
+      if is_stolen(one.spot, after.items[i].spot) and is_stolen(other.spot, after.items[j].spot) {
+        i == j
+      }
+    }
+  }
+}
+
 // Every way in which a move can take a thing from where it was to another spot.
 pub spec fn explains(before: Voyage, move: Move, was: Item, now: Spot) -> Bool {
   find = was.thread.find
@@ -138,7 +148,9 @@ pub spec fn records_theft(before: Voyage, move: Move, after: Voyage) -> Bool {
       is_stolen(was.spot, after.floor.items[i].spot)
         and is_latest_temptation(before, was.thread.find)
         and was.spot is :in_view(from)
-        and after.thefts == before.thefts + [Theft { day: before.day, find: was.thread.find, from }]
+        and before.home.lair is some(lair)
+        and after.thefts
+          == before.thefts + [Theft { day: before.day, find: was.thread.find, from, lair }]
     }
   } else {
     after.thefts == before.thefts

@@ -1,6 +1,5 @@
 // What makes a journal entry true. The journal itself only asks whether an entry's source could be
 // sensed from the place that the entry gives. This ties both of them, and the note, to the world.
-import ./cat { Theft }
 import ./finds { Find }
 import ./floor { Emptying, Item }
 import ./giants { Giant }
@@ -67,8 +66,9 @@ pub spec fn is_happening(week: Voyage, source: Source, note: Note) -> Bool {
       and week.home.lair == source.place
       and (not week.is_cat_aboard or week.robot_at == source.place)
     :boarded => is_seen_here and week.home.lair == week.robot_at and week.is_cat_aboard
-    :robbed(find) =>
-      is_seen_here and week.thefts.has(Theft { day: week.day, find, from: week.robot_at })
+    :robbed(find) => is_seen_here and any theft in week.thefts {
+      (theft.day, theft.find, theft.from) == (week.day, find, week.robot_at)
+    }
     :scuffle => is_heard
       and any theft in week.thefts { (theft.day, theft.from) == (week.day, source.place) }
     :gone(find) => is_seen_here
@@ -113,6 +113,13 @@ pub spec fn adds_only_signs(before: Voyage, after: Voyage) -> Bool {
   }
 }
 
+pub spec fn adds_only_thefts(before: Voyage, after: Voyage) -> Bool {
+  entries = after.journal.entries
+  every i in before.journal.entries.size..entries.size {
+    entries[i].note is :robbed(_) | :scuffle and is_true(after, entries[i])
+  }
+}
+
 pub spec fn adds_only_treads(before: Voyage, after: Voyage) -> Bool {
   entries = after.journal.entries
   every i in before.journal.entries.size..entries.size {
@@ -120,8 +127,8 @@ pub spec fn adds_only_treads(before: Voyage, after: Voyage) -> Bool {
   }
 }
 
-// Whether the journal has each fall, find, deed, emptying and discovery that an allowed move
-// brings.
+// Whether the journal has each fall, find, deed, theft in the hall, emptying and discovery that an
+// allowed move brings.
 pub spec fn misses_nothing(before: Voyage, move: Move, after: Voyage) -> Bool {
   entries = after.journal.entries
   start = before.journal.entries.size
@@ -132,8 +139,22 @@ pub spec fn misses_nothing(before: Voyage, move: Move, after: Voyage) -> Bool {
     :handle(deed, find) => any i in start..entries.size { entries[i].note == :did(deed, find) }
     :dock => (if laws.is_jammed(before) or before.day == :friday {
       any i in start..entries.size { entries[i].note is :emptied(_, _) }
-    }) and has_each_halt(after)
+    })
+      and has_hall_theft(before, after)
+      and has_each_halt(after)
     :sleep => after.phase == :over or has_each_fall(after)
+  }
+}
+
+// The robot sees a theft at the dock, and hears one anywhere else in the hall.
+pub spec fn has_hall_theft(before: Voyage, after: Voyage) -> Bool {
+  entries = after.journal.entries
+  every theft in after.thefts[before.thefts.size..] {
+    if theft.from.room == :hall {
+      any i in before.journal.entries.size..entries.size {
+        entries[i].note == if theft.from == :dock { Note.robbed(theft.find) } else { Note.scuffle }
+      }
+    }
   }
 }
 

@@ -101,6 +101,7 @@ pub fn Voyage.play(edit self, move: Move) -> Bool {
 
   // The cat moves at most one thing, at dusk. It's one that the robot pushed today, and it goes to
   // the lair.
+  claim laws.steals_at_most_one(old @floor, @floor)
   claim if result { laws.counts_pushes(old self, move, self) }
   claim every i, was in old @floor.items {
     if laws.is_stolen(was.spot, @floor.items[i].spot) {
@@ -108,9 +109,6 @@ pub fn Voyage.play(edit self, move: Move) -> Bool {
         and (old @pushed).has(was.thread.find)
         and @home.lair is some(lair)
         and @floor.items[i].spot == :hidden(lair)
-        and every j, other in old @floor.items {
-          j == i or not laws.is_stolen(other.spot, @floor.items[j].spot)
-        }
     }
   }
 
@@ -226,6 +224,14 @@ pub fn Voyage.scene_on(self, day: Day) -> Scene {
 
 fn Voyage.wake(edit self) {
   proved require @robot_at == :dock and not @is_cat_aboard
+  claim @floor.items.size == old @floor.items.size
+  claim every i, was in old @floor.items {
+    is_due = was.spot == :not_yet_lost and was.thread.lost_on == @day
+    identical(@floor.items[i], Item {
+      ..was,
+      spot: if is_due { laws.landing(was) } else { was.spot },
+    })
+  }
 
   @floor.drop_losses(@day)
   @notice(:touch, :dock, :woke)
@@ -272,9 +278,13 @@ fn Voyage.listen_for_cat(edit self) {
 
 // Only a cat can move a thing without the robot's knowing.
 fn Voyage.check_chart(edit self) {
+  claim testimony.adds_only_news(old self, :sail(@robot_at), self)
+
   lair = @home.lair else return
   charted = @journal.left_at(@robot_at)
   for item in copy @floor.items {
+    invariant testimony.adds_only_news(old self, :sail(@robot_at), self)
+
     (find, is_here) = (item.thread.find, item.spot.is_at(@robot_at))
     if charted.has(find) {
       if not is_here { @notice(:sight, @robot_at, :gone(find)) }
@@ -315,6 +325,8 @@ fn Voyage.examine(edit self, item: Item) {
 fn Voyage.end_day(edit self) {
   proved require @phase == :daylight
   claim laws.takes_effect(old self, :dock, self)
+  claim laws.steals_at_most_one(old @floor, @floor)
+  claim laws.records_theft(old self, :dock, self)
   claim testimony.adds_only_news(old self, :dock, self)
   claim testimony.misses_nothing(old self, :dock, self)
 
@@ -335,6 +347,22 @@ fn Voyage.end_day(edit self) {
 }
 
 fn Voyage.let_cat_steal(edit self) {
+  proved require @robot_at == :dock
+  claim identical(self, Voyage { ..old self, floor: @floor, thefts: @thefts, journal: @journal })
+  claim @floor.items.size == old @floor.items.size
+  claim every i, was in old @floor.items {
+    identical(@floor.items[i], was)
+      or (laws.tempts_cat(old self, was)
+        and @home.lair is some(lair)
+        and identical(@floor.items[i], Item { ..was, spot: :hidden(lair) }))
+  }
+
+  claim @floor.finds_in(:in_bin) == (old @floor).finds_in(:in_bin)
+  claim laws.steals_at_most_one(old @floor, @floor)
+  claim laws.records_theft(old self, :dock, self)
+  claim testimony.has_hall_theft(old self, self)
+  claim testimony.adds_only_thefts(old self, self)
+
   lair = @home.lair else return
   theft = @floor.let_cat_steal(@pushed, lair, @day, @scene) else return
   @thefts.push(theft)

@@ -107,12 +107,11 @@ fn daytime_event(week: Voyage, entry: Entry) -> Passage? {
 
 // The robot's side is blank if it sensed nothing.
 fn stealing(week: Voyage, theft: Theft) -> Passage {
-  lair = week.home.lair else panic("there's a theft, but no cat")
   sensed = week.journal.on(theft.day).filter(entry => entry.note is :robbed(_) | :scuffle)
   Passage {
     heroic: sensed.map(entry => narrate(entry, week.home.cast)).join(" "),
     plain: "The cat took {theft.find.plain} from beside {theft.from.plain}, and hid it "
-      + "{lair.nook} {lair.plain}.",
+      + "{theft.lair.nook} {theft.lair.plain}.",
     find: theft.find,
   }
 }
