@@ -10,6 +10,16 @@
 /* The book is as tall as its neighbors, however long the journal grows. */
 .book { grid-area: book; display: flex; flex-direction: column; contain: size; overflow: hidden }
 
+.running-head {
+  display: flex;
+  align-items: center;
+  justify-content: space-between;
+  padding: 0.25rem 1.1rem;
+  border-bottom: 1px solid var(--rule);
+}
+
+.running-head i { color: var(--faded) }
+
 footer {
   display: flex;
   align-items: center;

@@ -4,6 +4,7 @@ import ../play
 import ../rules/geography { Place, full_charge }
 import ./cargo { Cargo, Underfoot }
 import ./chart { Chart }
+import ./finds_index { FindsButton }
 import ./log { Logbook }
 import ./lookout { Lookout }
 import ./reckoning { Reckoning }
@@ -17,6 +18,7 @@ pub view Expedition() {
     </div>
     <section class="book sheet" aria-label="The robot's report">
       if not @is_over { <Lookout/> }
+      <div class="running-head"><i>"The journal"</i><FindsButton/></div>
       <Logbook><Underfoot/></Logbook>
       if not @is_over { <Helm/> }
     </section>

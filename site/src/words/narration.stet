@@ -5,6 +5,7 @@ import ../rules/finds { Find }
 import ../rules/floor { Deed, Emptying }
 import ../rules/geography { Place }
 import ../rules/giants { Cast, Giant }
+import ../rules/index { Whereabouts }
 import ../rules/journal { Entry, Sighting }
 import ../rules/names
 import ./lore
@@ -77,6 +78,17 @@ pub fn with_giants(text: Str, cast: Cast) -> Text {
 
 pub fn scent_of(sighting: Sighting) -> Text {
   lore.scent(sighting.nature, sighting.smells_of.grand)
+}
+
+pub table locate(whereabouts: Whereabouts) -> Text {
+  :hidden(place)         => "Hidden at {place.grand}"
+  :in_view(place)        => "In view at {place.grand}"
+  :in_hold               => "In my hold"
+  :in_bin                => "In my bin"
+  :purged(day)           => "Lost to the Purging on {day.title}"
+  :picked_up(giant, day) => "Picked up by {giant.grand} on {day.title}"
+  :seized(day)           => "Seized by {cat.grand} on {day.title}"
+  :gone_from(place)      => "Gone from {place.grand}, I know not where"
 }
 
 pub fn tracks(walkers: [Giant]) -> Text {

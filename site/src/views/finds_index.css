@@ -1,0 +1,26 @@
+.finds-index { width: 56rem; padding-top: 0 }
+h2 { margin: 0; outline: none }
+p { margin: 0 0 0.5rem; color: var(--faded) }
+
+/* A long index scrolls under this, so the way out stays in sight. */
+.heading {
+  position: sticky;
+  top: 0;
+  z-index: 3;
+  display: flex;
+  align-items: center;
+  justify-content: space-between;
+  padding-block: 1rem 0.25rem;
+  background: var(--paper);
+}
+
+.listings { --background: var(--paper); --card: var(--paper); --border: var(--rule) }
+.listings :global(:is(table, tr, th, td)) { background: var(--paper) }
+.listings :global(td) { white-space: normal; font-size: 1rem }
+.name { display: flex; align-items: center; gap: 0.5rem; font-weight: 700 }
+.trinket { flex: none; width: 2.25rem }
+
+/* Here a row is a card, and is too narrow for two cells side by side. */
+@media (width < 600px) {
+  .listings :global(td) { flex-basis: 100% }
+}
