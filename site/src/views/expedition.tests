@@ -3,10 +3,11 @@ import json
 import test_tabs { BrowserTab, css, open_blank_tab }
 import ../rules/finds { Find }
 import ../rules/fixtures { random_moves }
+import ../rules/index
 import ../rules/record { Record }
 import ../rules/voyage { Voyage }
-import ../steps { entries }
-import ../words/narration { narrate }
+import ../steps { entries, open_number_2 }
+import ../words/narration { locate, narrate, scent_of }
 import ../words/prose { capitalized }
 
 with test_tabs
@@ -28,6 +29,25 @@ test "the page shows what the robot knows, and no more" {
     expect entries(tab) == week.journal.entries.map(entry => narrate(entry, week.home.cast))
     expect_no_spoilers(tab, week)
     if week.phase != :over { expect_finds(tab, week) }
+  }
+}
+
+test "so does an index that's left open all week" {
+  set_time_limit(120s)
+  (house, has_cat) = each((17, false), (2, true))
+  moves = random_moves(house, 1, has_cat: has_cat)
+  tab = open_number_2()
+  tab.click("Finds")
+  for count in 0..=moves.size {
+    record = Record { house, has_cat, moves: moves[..count] }
+    tab.store(:local, "voyage", json.encode(record))
+    week = record.replay()
+    expect tab.texts(css("dialog td")) == index.listings(week.journal).flat_map(listing => [
+      capitalized(listing.sighting.find.grand),
+      scent_of(listing.sighting),
+      locate(listing.whereabouts),
+    ])
+    expect_no_spoilers(tab, week)
   }
 }
 

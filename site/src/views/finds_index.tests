@@ -1,6 +1,6 @@
-import test_tabs { BrowserTab, css, open_tab, wait }
+import test_tabs { BrowserTab, TestColor, css, open_tab, wait }
 import ../rules/voyage { Move }
-import ../steps { charge, end_day, next_morning, open_number_2, open_with_cat, sail }
+import ../steps { charge, end_day, idle_days, next_morning, open_number_2, open_with_cat, sail }
 
 with test_tabs
 
@@ -137,4 +137,94 @@ test "the fullest index fits any screen, and Close stays in sight at its end" {
   for part in [tab.bounding_box("Close"), tab.bounding_box(css("tr:last-child td:last-child"))] {
     expect part.y >= sheet.y and part.y + part.height <= sheet.y + sheet.height
   }
+}
+
+test "the keyboard opens and closes the index, and keeps its place" {
+  tab = open_number_2(moves: [:sail(:plant)])
+  tab.press_in(css(".pages"), "shift+tab")
+  expect tab.is_focused("Finds")
+  for keys in [["enter", "tab", "enter"], ["space", "tab", "escape"]] {
+    tab.press(keys[0])
+    expect rows(tab) == ["{tooth} | Hidden at the Lone Tree"]
+    tab.press(keys[1])
+    expect tab.is_focused("Close")
+    tab.press(keys[2])
+    expect tab.count(css("dialog")) == 0 and tab.is_focused("Finds")
+  }
+}
+
+test "the index has no control but Close, even for a find that's in reach" {
+  tab = open_number_2(moves: [:sail(:rug), :handle(:keep, :button), :sail(:plant)])
+  tab.click("Finds")
+  expect rows(tab).size == 2
+  expect tab.texts(css("dialog :is(button, a, input, select)")) == ["Close"]
+}
+
+test "a row has the picture that's on the find's card" {
+  tab = open_number_2(moves: [:sail(:rug), :handle(:keep, :button), :sail(:plant)])
+  cards = [colors(tab, ".hold canvas"), colors(tab, ".underfoot canvas")]
+  expect cards[0] != cards[1]
+  tab.click("Finds")
+  expect [colors(tab, "tr:first-child canvas"), colors(tab, "tr:last-child canvas")] == cards
+}
+
+// Some colors from across the middle of a square canvas, whatever size it's shown at.
+fn colors(tab: BrowserTab, selector: Str) -> List<TestColor> {
+  side = tab.bounding_box(css(selector)).width
+  [0.31, 0.51, 0.71].map(part => tab.color_at(css(selector), part * side, 0.51 * side))
+}
+
+test "an open index follows the moves and the new week of another tab" {
+  reader = open_number_2()
+  reader.click("Finds")
+  player = open_tab("/")
+  player.set_reduced_motion(true)
+  sail(player, "Lone Tree")
+  expect rows(reader) == ["{tooth} | Hidden at the Lone Tree"]
+  player.click("Swallow: the Brass Tooth")
+  expect rows(reader) == ["{tooth} | In my bin"]
+  player.click("No. 2: change household")
+  player.click("Move in")
+  expect rows(reader) == [] and reader.is_visible(nothing_yet)
+}
+
+test "looking at the index keeps a guess that's half made" {
+  tab = open_number_2(moves: idle_days(7))
+  for answer in ["A move", "Old Stripes"] { tab.click(answer) }
+  save = tab.stored(:local, "voyage")
+  expect look_up(tab) == [] and tab.stored(:local, "voyage") == save
+  tab.click("Look up")
+  expect tab.has_text(css(".verdict"), "You read the floor rightly.")
+  expect not tab.is_visible("Finds")
+}
+
+test "nor does it stop a passage, whose find then appears" {
+  tab = open_number_2(has_motion: true)
+  sail(tab, "Lone Tree")
+  tab.click("Finds")
+  expect tab.is_visible(nothing_yet)
+  wait(3s)
+  expect rows(tab) == ["{tooth} | Hidden at the Lone Tree"]
+}
+
+test "nor does it replace a save that can't be read" {
+  tab = open_number_2()
+  tab.store(:local, "voyage", "null")
+  expect look_up(tab) == [] and tab.stored(:local, "voyage") == "null"
+}
+
+test "the index tells of a theft only as the robot learns of it" {
+  tab = open_with_cat(2, moves: [:sail(:plant), :handle(:push, :house_key), :dock, :sleep])
+  expect look_up(tab) == ["{tooth} | In view at the Lone Tree"]
+  sail(tab, "Lone Tree")
+  expect look_up(tab) == ["{tooth} | Gone from the Lone Tree, I know not where"]
+  sail(tab, "Humming Glacier")
+  expect look_up(tab) == ["{tooth} | Hidden at the Humming Glacier"]
+}
+
+test "it blames the cat for a theft that's seen" {
+  tab = open_with_cat(2, moves: [
+    :sail(:plant), :handle(:keep, :house_key), :sail(:dock), :handle(:push, :house_key), :dock,
+  ])
+  expect look_up(tab) == ["{tooth} | Seized by the Whiskered Kraken on Monday"]
 }
