@@ -8,6 +8,7 @@ test "a first visit says what to do, and has a guide" {
   expect tab.has_text(css("aside"), "You are a robot vacuum.")
   tab.click("How to play")
   expect tab.has_text(css("dialog"), "You have 6 bars of charge a day.")
+  expect tab.has_text(css("dialog"), "Open “Finds”, beside the journal, for an index")
   tab.click("Set sail")
   expect tab.count(css("dialog")) == 0
 }

@@ -77,6 +77,11 @@ pub view Guide(on.close) {
         "and it stays in the bin until that's emptied into the trash on {trash_day.title}. But "
         "{bin_size} things will jam the bin, and then it's tipped out in front of the giants."
       </li>
+      <li>
+        <b>"Open “Finds”, "</b>
+        "beside the journal, for an index of all that you've found, with each thing's smell and "
+        "where you last knew it to be. It costs no charge."
+      </li>
       if play.has_cat { <CatRules/> }
       <li><b>"After Sunday, "</b> "say what you think was going on, and read what really was."</li>
     </ul>
@@ -94,8 +99,8 @@ view CatRules() {
   <li>
     <b>"Find its lair, "</b>
     "where it hides what it takes. That's on nobody's round, and the chart marks it once you've "
-    "heard it from the same room. Unless you see a theft at the dock, the chart keeps the thing "
-    "where you left it until you land there or at the lair."
+    "heard it from the same room. Unless you see a theft at the dock, the chart and the index "
+    "keep the thing where you left it until you land there or at the lair."
   </li>
   <li>
     <b>"Land at the lair, "</b>
