@@ -4,6 +4,7 @@ import ./finds { Find }
 import ./geography { Day, Place }
 import ./giants { Giant }
 import ./journal { Entry, Journal, Sighting }
+import ./testimony
 
 // Where a find was when the robot last had news of it.
 pub type Whereabouts =
@@ -19,8 +20,29 @@ pub type Whereabouts =
 pub data Listing { sighting: Sighting, whereabouts: Whereabouts }
 
 pub fn listings(log: Journal) -> List<Listing> {
+  // It has every find that the robot has named, once, and no other.
+  claim every find: Find {
+    (any listing in result { listing.sighting.find == find }) == testimony.has_met(log, find)
+  }
+
+  claim is_in_order_of_naming(result, log.entries)
+
+  // A row's smell comes from the same sighting as its card's does.
+  claim every listing in result { log.sighting_of(listing.sighting.find) == listing.sighting }
+
+  // It says nothing of a find that the journal hasn't told.
+  claim every listing in result {
+    any entry in log.entries { vouches_for(entry, listing) }
+  }
+
   var listed = List<Listing>()
-  for entry in log.entries {
+  for at, entry in log.entries {
+    invariant is_in_order_of_naming(listed, log.entries)
+    invariant every listing in listed { log.sighting_of(listing.sighting.find) == listing.sighting }
+    invariant every find: Find {
+      (any listing in listed { listing.sighting.find == find }) == is_named(find, log.entries[..at])
+    }
+
     for edit listing in listed {
       if news_of(listing.sighting.find, entry) is some(news) { listing.whereabouts = news }
     }
@@ -55,5 +77,43 @@ fn news_of(find: Find, entry: Entry) -> Whereabouts? {
     :gone(missed) if missed == find => :gone_from(entry.robot_at)
     :turned_up(hoarded) if hoarded == find => :hidden(entry.robot_at)
     else => none
+  }
+}
+
+// Each row's find had been named before the next rows' were, so no find has two rows.
+spec fn is_in_order_of_naming(listed: [Listing], entries: [Entry]) -> Bool {
+  every later in 0..listed.size {
+    every earlier in 0..later {
+      any count in 0..=entries.size {
+        is_named(listed[earlier].sighting.find, entries[..count])
+          and not is_named(listed[later].sighting.find, entries[..count])
+      }
+    }
+  }
+}
+
+spec fn is_named(find: Find, entries: [Entry]) -> Bool {
+  any entry in entries { entry.note is :spotted(sighting) and sighting.find == find }
+}
+
+// What the robot has to have sensed for a row to say this. It's written apart from `news_of`, so
+// that one slip can't change both.
+spec fn vouches_for(entry: Entry, listing: Listing) -> Bool {
+  (note, find) = (entry.note, listing.sighting.find)
+  is_naming = note == :spotted(listing.sighting)
+  match listing.whereabouts {
+    :hidden(place) => entry.robot_at == place and (is_naming or note == :turned_up(find))
+    :in_view(place) => entry.robot_at == place
+      and (is_naming
+        or note == :did(:push, find)
+        or (note is :emptied(:onto_floor, swallowed) and swallowed.has(find)))
+    :in_hold => note == :did(:keep, find)
+    :in_bin => note == :did(:swallow, find)
+    :purged(day) =>
+      entry.day == day and note is :emptied(:into_trash, swallowed) and swallowed.has(find)
+    :picked_up(giant, day) =>
+      entry.day == day and note is :halt(finder, found, _, _) and (finder, found) == (giant, find)
+    :seized(day) => entry.day == day and note == :robbed(find)
+    :gone_from(place) => entry.robot_at == place and note == :gone(find)
   }
 }
