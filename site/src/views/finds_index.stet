@@ -15,6 +15,10 @@ data Row { id: Text, grand: Text, smell: Text, whereabouts: Text }
 pub Row is fields.Fields
 
 pub view FindsButton() {
+  // Opening or closing the index saves nothing, and so makes no move. The dialog itself is let
+  // off, since the checker takes what it calls back to be any of the page's tasks.
+  claim never uses Storage.set except [FindsIndex]
+
   var is_open = false
 
   <button class="small" aria-haspopup="dialog" on.click={@is_open = true}>
