@@ -1,0 +1,42 @@
+import test_tabs { css, wait }
+import ../steps { idle_days, next_morning, open_number_2, sail }
+
+with test_tabs
+
+const house_button = "No. 2: change household"
+
+test "pressing Enter or Space again and again on the house's number keeps the week" {
+  set_time_limit(120s)
+  tab = open_number_2()
+  sail(tab, "Lone Tree")
+  tab.click("Keep: the Brass Tooth")
+  next_morning(tab)
+  save = tab.stored(:local, "voyage")
+  key = each("enter", "space")
+  for gap in [0ms, 100ms, 400ms] {
+    for presses in [2, 3] {
+      tab.focus(house_button)
+      for _ in 0..presses {
+        tab.press(key)
+        wait(gap)
+      }
+
+      expect tab.stored(:local, "voyage") == save
+      expect tab.has_text(css("dialog"), "This replaces your week at No. 2.")
+      tab.reload()
+      expect tab.is_visible(house_button) and tab.texts(css("li[aria-current=true]")) == ["Tue"]
+      expect tab.texts(css(".hold h3")) == ["The Brass Tooth"]
+    }
+  }
+}
+
+test "pressing Enter twice on “Try another household” keeps the finished story" {
+  tab = open_number_2(moves: idle_days(7))
+  for step in ["A quarrel", "Old Stripes", "Look up"] { tab.click(step) }
+  story = tab.texts(css("article"))
+  tab.press_in("Try another household", "enter")
+  tab.press("enter")
+  tab.reload()
+  expect tab.is_visible(house_button) and tab.texts(css("article")) == story
+  expect tab.has_text(css(".verdict"), "You took it for a quarrel.")
+}
