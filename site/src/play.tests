@@ -119,6 +119,58 @@ fn expect_kept_despite(errand: Errand, newer_save: Str) {
   expect tab.stored(:local, "voyage") == newer_save
 }
 
+// Each screen of a week at No. 2, with every button that it can have.
+type Screen = day | dusk | reckoning | finale
+
+fn open_screen(screen: Screen) -> BrowserTab {
+  morning: List<Move> = [:sail(:plant), :handle(:keep, :house_key)]
+  tab = open_number_2(
+    moves: morning + match screen {
+      :day => idle_days(0)
+      :dusk => [Move.dock]
+      :reckoning | :finale => idle_days(7)
+    }
+  )
+  if screen is :reckoning | :finale {
+    for answer in ["A move", "Old Stripes"] { tab.click(answer) }
+  }
+
+  if screen == :finale { tab.click("Look up") }
+  tab
+}
+
+fn buttons_in(tab: BrowserTab, part: Str) -> List<Text> {
+  tab.texts(css("{part} button:enabled")).map(text => css("{part} button", text: text))
+}
+
+fn saved_record(tab: BrowserTab) -> Record {
+  json.decode<Record>(tab.stored(:local, "voyage") else panic("nothing is saved"))
+}
+
+// Whether all that was played in the earlier week is still there in the later one.
+fn continues(later: Record, earlier: Record) -> Bool {
+  (later.house, later.has_cat) == (earlier.house, earlier.has_cat)
+    and later.moves.size >= earlier.moves.size
+    and later.moves[..earlier.moves.size] == earlier.moves
+    and (earlier.guess is none or later.guess == earlier.guess)
+}
+
+test "no button on any screen replaces the week, however often Enter and Space are pressed" {
+  set_time_limit(120s)
+  tab = open_screen(each(Screen.all))
+  before = saved_record(tab)
+  for button in buttons_in(tab, "main") {
+    tab.focus(button)
+    for key in ["enter", "enter", "enter", "space", "space", "enter"] {
+      tab.press(key)
+      expect continues(saved_record(tab), before)
+    }
+
+    tab.press("escape")
+    tab.store(:local, "voyage", json.encode(before))
+  }
+}
+
 test "moving house needs a real number, and can be called off" {
   tab = open_number_2(moves: [:sail(:sofa)])
   tab.click("No. 2: change household")
