@@ -14,7 +14,8 @@ pub view NewHome(on.close) {
 
   <dialog.Dialog aria-label="Another household" on.close={on.close()}>
     <form on.submit={move_in()}>
-      <h2>"Another household"</h2>
+      // The focus starts here, where a key that's still being pressed can't send the form.
+      <h2 tabindex="-1" autofocus>"Another household"</h2>
       <p>
         "Each number has its own people and troubles, so you can replay one or give it to a friend. "
         "This replaces your week at No. {play.house}."

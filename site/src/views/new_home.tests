@@ -1,9 +1,10 @@
-import test_tabs { css, wait }
+import test_tabs { BrowserTab, css, wait }
 import ../steps { idle_days, next_morning, open_number_2, sail }
 
 with test_tabs
 
 const house_button = "No. 2: change household"
+const number_field = "House number, from 1 to 9999"
 
 test "pressing Enter or Space again and again on the house's number keeps the week" {
   set_time_limit(120s)
@@ -39,4 +40,20 @@ test "pressing Enter twice on “Try another household” keeps the finished sto
   tab.reload()
   expect tab.is_visible(house_button) and tab.texts(css("article")) == story
   expect tab.has_text(css(".verdict"), "You took it for a quarrel.")
+}
+
+test "the keyboard alone can type a number and move in, and “Move in” takes the suggested one" {
+  tab = open_number_2(moves: idle_days(1))
+  tab.press_in(house_button, "enter")
+  for key in ["tab", "1", "7", "enter"] { tab.press(key) }
+  expect_monday_at(tab, "17")
+  tab.click("No. 17: change household")
+  suggested = tab.value(number_field)
+  tab.click("Move in")
+  expect_monday_at(tab, suggested)
+}
+
+fn expect_monday_at(tab: BrowserTab, number: Str) {
+  expect tab.count(css("dialog")) == 0 and tab.is_visible("No. {number}: change household")
+  expect tab.texts(css("li[aria-current=true]")) == ["Mon"]
 }
