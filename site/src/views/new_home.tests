@@ -1,5 +1,5 @@
-import test_tabs { BrowserTab, css, wait }
-import ../steps { idle_days, next_morning, open_number_2, sail }
+import test_tabs { BrowserTab, css, open_tab, wait }
+import ../steps { charge, idle_days, next_morning, open_number_2, sail }
 
 with test_tabs
 
@@ -56,4 +56,50 @@ test "the keyboard alone can type a number and move in, and “Move in” takes 
 fn expect_monday_at(tab: BrowserTab, number: Str) {
   expect tab.count(css("dialog")) == 0 and tab.is_visible("No. {number}: change household")
   expect tab.texts(css("li[aria-current=true]")) == ["Mon"]
+}
+
+test "the dialog closes when another tab moves the week on, and can be opened again" {
+  first = open_number_2()
+  first.click(house_button)
+  first.type(number_field, "17")
+  second = open_tab("/")
+  second.set_reduced_motion(true)
+  sail(second, "Lone Tree")
+  expect first.count(css("dialog")) == 0
+  for tab in [first, second] { expect_at_lone_tree(tab) }
+
+  first.click(house_button)
+  first.type(number_field, "17")
+  first.click("Move in")
+  for tab in [first, second] { expect_monday_at(tab, "17") }
+}
+
+test "a sailing that ends in its own tab leaves the dialog open, and both its buttons working" {
+  tab = open_number_2(has_motion: true)
+  sail(tab, "Lone Tree")
+  tab.click(house_button)
+  tab.type(number_field, "17")
+  expect tab.is_visible("Under way…")
+  wait(3s)
+  expect charge(tab) == "Charge: 4 of 6" and tab.value(number_field) == "17"
+  if each(true, false) {
+    tab.click("Stay here")
+    expect_at_lone_tree(tab)
+  } else {
+    tab.click("Move in")
+    expect_monday_at(tab, "17")
+  }
+}
+
+test "“How to play” stays open when another tab moves the week on" {
+  tab = open_number_2()
+  tab.click("How to play")
+  tab.store(:local, "voyage", `{"house":2,"moves":[{"sail":"plant"}]}`)
+  expect_at_lone_tree(tab)
+  expect tab.is_visible("Set sail")
+}
+
+fn expect_at_lone_tree(tab: BrowserTab) {
+  expect tab.is_visible(house_button) and charge(tab) == "Charge: 4 of 6"
+  expect tab.texts(css(".destination[aria-current=true] .ribbon")) == ["The Lone Tree"]
 }
