@@ -126,7 +126,7 @@ fn open_screen(screen: Screen) -> BrowserTab {
   morning: List<Move> = [:sail(:plant), :handle(:keep, :house_key)]
   tab = open_number_2(
     moves: morning + match screen {
-      :day => idle_days(0)
+      :day => idle_days(1)
       :dusk => [Move.dock]
       :reckoning | :finale => idle_days(7)
     }
@@ -168,6 +168,34 @@ test "no button on any screen replaces the week, however often Enter and Space a
 
     tab.press("escape")
     tab.store(:local, "voyage", json.encode(before))
+  }
+}
+
+test "no dialog that's open when another tab saves a week can change that week" {
+  set_time_limit(120s)
+  tab = open_screen(each(Screen.day, :finale))
+  before = json.encode(saved_record(tab))
+  other_story = json.encode(Record {
+    house: 1,
+    moves: idle_days(7),
+    guess: Theory { situation: :baby, lead: :slippers },
+  })
+
+  // News of a save takes a moment to reach a tab, and a frozen one misses it.
+  (newer, is_heard) =
+    each((other_story, true), (other_story, false), (damaged, true), (damaged, false))
+  for opener in buttons_in(tab, "main") {
+    tab.click(opener)
+    answers = buttons_in(tab, "dialog")
+    tab.press("escape")
+    tab.store(:local, "voyage", before)
+    for answer in answers {
+      tab.click(opener)
+      tab.store(:local, "voyage", newer, is_heard: is_heard)
+      if tab.is_visible(answer) { tab.click(answer) }
+      expect tab.stored(:local, "voyage") == newer
+      tab.store(:local, "voyage", before)
+    }
   }
 }
 
@@ -319,4 +347,30 @@ test "a passage that began before the message doesn't replace the save that it w
   tab.store(:local, "voyage", damaged)
   wait(3s)
   expect warnings(tab).size == 1 and tab.stored(:local, "voyage") == damaged
+}
+
+test "a passage that replaces an unreadable save leaves the household dialog open" {
+  tab = open_number_2(has_motion: true)
+  tab.store(:local, "voyage", damaged)
+  sail(tab, "Four Pillars")
+  tab.click("No. 2: change household")
+  wait(3s)
+  expect warnings(tab) == [] and tab.is_visible("Move in")
+}
+
+test "a guess doesn't replace an unreadable save before the message has shown" {
+  tab = open_screen(:reckoning)
+  tab.store(:local, "voyage", damaged, is_heard: false)
+  tab.click("Look up")
+  expect warnings(tab).size == 1 and tab.stored(:local, "voyage") == damaged
+}
+
+test "moving in still works after moves that couldn't be saved" {
+  tab = open_number_2()
+  tab.set_storage_full(true)
+  sail(tab, "Four Pillars")
+  tab.click("No. 2: change household")
+  tab.type(number_field, "17")
+  tab.click("Move in")
+  expect tab.is_visible("No. 17: change household")
 }
