@@ -10,7 +10,12 @@ import ./rules/voyage { Move, Voyage }
 const chart_units_per_ms = 0.8
 
 var first_house = random_house()
-live saved = storage.slot("voyage", Record { house: @first_house })
+
+// Counts the saves that other tabs have made, and none of this one's.
+pub var outside_saves = 0
+
+live saved =
+  storage.slot("voyage", Record { house: @first_house }, on.outside_change: @outside_saves += 1)
 
 // If the save turns unreadable, its value stays as it was, so it takes both to notice every change.
 pub live so_far = (@saved.value, @saved.is_unreadable)
@@ -35,6 +40,13 @@ task save_first_house {
   if @saved.found is none and not @saved.is_unreadable { @saved.set(@saved.value) }
 }
 
+// The slot reports only the saves that it can read.
+task count_unreadable_save {
+  run while @is_save_unreadable
+
+  @outside_saves += 1
+}
+
 task keep_time {
   while not prefers_stillness() { @seconds = await Window.next_frame() / 1000.0 }
 }
@@ -56,23 +68,32 @@ pub action order(move: Move) {
   if not trial.play(move) { return }
 
   // If the week has gone on in another tab, this order is out of date.
-  if @is_save_unreadable and not was_warned { return }
+  if finds_newer_save() or (@is_save_unreadable and not was_warned) { return }
   @saved.change(it => if it == before { it.moves.push(move) })
 }
 
 pub fn propose(answer: Theory) {
   before = @saved.value
-  if @week.phase != :over or before.guess is not none { return }
+  if @week.phase != :over or before.guess is not none or finds_newer_save() { return }
   @saved.change(it => if it == before { it.guess = answer })
 }
 
 pub fn start_over(number: HouseNumber, with_cat: Bool) {
+  if finds_newer_save() { return }
   order.stop()
   @under_way = none
   @saved.set(Record { house: number, has_cat: with_cat })
 }
 
 pub fn start_again(with_cat: Bool) { start_over(@house, with_cat) }
+
+// Whether another tab has saved something that this one hasn't shown yet, since the news takes a
+// moment to come. Nobody has had the chance to choose to write over that.
+fn finds_newer_save() -> Bool {
+  shown = copy @so_far
+  @saved.read_again()
+  @so_far != shown
+}
 
 // A household that's going through something other than this one is.
 pub fn suggest_house() -> HouseNumber {
