@@ -6,9 +6,7 @@
 
 .map { grid-area: map }
 .stowage { grid-area: cargo }
-
-/* The book is as tall as its neighbors, however long the journal grows. */
-.book { grid-area: book; display: flex; flex-direction: column; contain: size; overflow: hidden }
+.book { grid-area: book; display: flex; flex-direction: column; overflow: hidden }
 
 .running-head {
   display: flex;
@@ -36,5 +34,6 @@ footer p { margin: 0; font-style: italic }
 }
 
 @media (width < 900px) {
-  .expedition { grid-template: "map" auto "book" 36rem "cargo" auto / minmax(0, 1fr) }
+  .expedition { grid-template: "map" auto "book" auto "cargo" auto / minmax(0, 1fr) }
+  .book { min-height: 36rem }
 }

@@ -1,6 +1,9 @@
+/* The journal takes what room is left, however long it grows, and the book stretches if that's too little. */
 .pages {
   flex: 1;
-  min-height: 0;
+  contain: size;
+  box-sizing: content-box;
+  min-height: max(19rem, 304px);
   padding: 0 1.1rem 0.9rem;
   overflow-y: auto;
   scrollbar-color: var(--rule) transparent;

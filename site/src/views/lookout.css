@@ -17,3 +17,8 @@ figcaption {
 
 b { font-size: 1rem; white-space: nowrap }
 i { text-align: right }
+
+/* Here the book is as wide as the window, and a picture that wide would push the journal out of sight. */
+@media (width < 900px) {
+  figure :global(canvas) { max-width: 27rem; margin-inline: auto }
+}
