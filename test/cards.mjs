@@ -1,9 +1,32 @@
 #!/usr/bin/env node
 // Whatever I may do with a find, I can see its whole button and click it.
 import assert from "node:assert/strict";
-import { handle, runTests, sail } from "./support/browser.mjs";
+import { handle, idleDays, runTests, sail } from "./support/browser.mjs";
 
 const toothAndShield = [sail("plant"), handle("keep", "house_key"), sail("rug"), handle("keep", "button")];
+
+// These have the longest name and smells, and every label that a button can have.
+const crowdedWeeks = [
+  {
+    moves: [...toothAndShield, ...idleDays(2), sail("laundry")],
+    names: ["The Ringed Proclamation in plain view", "The Flat King hidden", "The Staring Shield", "The Brass Tooth"],
+  },
+  {
+    moves: [
+      sail("plant"), handle("swallow", "house_key"), sail("rug"), handle("swallow", "button"), ...idleDays(2),
+      sail("laundry"), handle("keep", "rental_ad"), sail("bed"), handle("keep", "seed_packet"), ...idleDays(1),
+      sail("dining_table"), handle("swallow", "jigsaw_piece"), sail("fridge"),
+    ],
+    names: ["The Small Windows hidden", "The Rattling Purse", "The Ringed Proclamation"],
+  },
+  {
+    moves: [...idleDays(2), sail("bed"), handle("keep", "seed_packet"), sail("plant")],
+    names: ["The Brass Tooth hidden", "The Rattling Purse"],
+  },
+];
+
+// The layout is at its tightest on one side or the other of 600 and 900.
+const widths = [599, 899, 1400, 1600, 1920, ...Array.from({ length: 32 }, (_, i) => 360 + 30 * i)];
 
 await runTests({
   async "the hold's two cards are whole, and a click on “Push into view” pushes"(tab) {
@@ -16,6 +39,22 @@ await runTests({
       assert.deepEqual(await tab.texts("figcaption b"), ["The Woolen Steppe"]);
       assert.deepEqual(await tab.texts(".underfoot h3"), ["The Brass Tooth in plain view"]);
       assert.deepEqual(await tab.texts(".hold h3"), ["The Staring Shield"]);
+    }
+  },
+
+  async "every card is whole, at any width and with any font from 16 to 24 pixels"(tab) {
+    for (const { moves, names } of crowdedWeeks) {
+      await tab.open({ house: 2, moves });
+      assert.deepEqual((await tab.texts(".find h3")).sort(), names.toSorted());
+      for (const font of [16, 18, 20, 22, 24]) {
+        await tab.setFontSize(font);
+        for (const width of widths) {
+          for (const height of [650, 900]) {
+            await tab.resize(width, height);
+            await expectWholeCards(tab, width, height, font);
+          }
+        }
+      }
     }
   },
 });
