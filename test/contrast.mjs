@@ -1,7 +1,7 @@
 #!/usr/bin/env node
 // In a light or a dark contrast theme, I can still see all that the page says by color.
 import assert from "node:assert/strict";
-import { runTests, sail } from "./support/browser.mjs";
+import { idleDays, runTests, sail } from "./support/browser.mjs";
 
 const themes = ["light", "dark"];
 
@@ -16,6 +16,59 @@ await runTests({
       assert.ok(areDistinct(stripes, squeak), "Both giants' footprints look the same.");
       assert.deepEqual(await fills(tab, "#to-dock .prints"), [stripes, squeak]);
       assert.deepEqual(await fills(tab, "#to-plant .prints"), [stripes]);
+    }
+  },
+
+  async "so can every charge and every day"(tab) {
+    const sailings = Array(3).fill([sail("shoes"), sail("doormat")]).flat();
+    for (const contrast of themes) {
+      for (let count = 0; count <= 6; count++) {
+        await tab.open({ house: 2, moves: [...idleDays(count), ...sailings.slice(0, count)] }, { contrast });
+        await expectMarked(tab, "header ol li", [count]);
+        await expectMarked(tab, ".battery span", [...Array(6 - count).keys()]);
+      }
+    }
+  },
+
+  async "each of the four giants has footprints of their own, wherever they walk"(tab) {
+    for (const contrast of themes) {
+      const legend = new Map();
+      for (const house of [1, 3]) {
+        await tab.open({ house, moves: ["plant", "sofa", "rug", "bed"].map(sail) }, { contrast });
+        const prints = await fills(tab, ".giants .prints");
+        (await tab.texts(".giants li")).forEach((giant, i) => legend.set(giant, prints[i]));
+        const walkers = (await tab.texts(".chart .prints + *")).map((text) => text.replace(" walks here", ""));
+        assert.deepEqual(await fills(tab, ".chart .prints"), walkers.map((giant) => legend.get(giant)));
+      }
+      assert.equal(legend.size, 4);
+      for (const [giant, color] of legend) {
+        const alike = [...legend.keys()].filter((other) => !areDistinct(legend.get(other), color));
+        assert.deepEqual(alike, [giant], `These have the same footprints: ${alike.join(", ")}.`);
+      }
+    }
+  },
+
+  async "whichever answers are picked stand out, and can be read"(tab) {
+    for (const contrast of themes) {
+      await tab.open({ house: 2, moves: idleDays(7) }, { contrast });
+      for (const [question, count] of [["What was going on", 3], ["Which giant", 2]]) {
+        const answers = `[aria-label='${question}'] button`;
+        await expectMarked(tab, answers, []);
+        for (let i = 0; i < count; i++) {
+          await tab.click(`${answers}:nth-of-type(${i + 1})`);
+          await expectMarked(tab, answers, [i]);
+        }
+      }
+    }
+  },
+
+  async "no mark that's only a shape vanishes"(tab) {
+    for (const contrast of themes) {
+      await tab.open({ house: 2 }, { contrast });
+      const [page] = await fills(tab, "header");
+      const shapes = await looksOf(tab, "main span:empty");
+      const unseen = shapes.filter((shape) => shape.colors.every((color) => contrastOf(color, page) < 3));
+      assert.ok(shapes.length > 0 && unseen.length === 0, `${unseen.length} of ${shapes.length} can't be seen.`);
     }
   },
 });
