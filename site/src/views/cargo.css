@@ -60,3 +60,7 @@ h3 .exposed { color: #9c2318; font-weight: 700 }
 @media (width < 600px) {
   .hold { flex-basis: 100%; grid-template-columns: minmax(0, 1fr) }
 }
+
+@media (forced-colors: active) {
+  .gullet span { border: 1px solid }
+}

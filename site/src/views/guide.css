@@ -1,4 +1,5 @@
-.prints { display: inline-flex; padding: 0.15em 0.35em; border-radius: 1em; color: white }
+/* Only the color says whose these are, so a contrast theme has to leave it alone. */
+.prints { display: inline-flex; padding: 0.15em 0.35em; border-radius: 1em; color: white; forced-color-adjust: none }
 .prints :global(svg) { width: 1em; height: 1em }
 
 aside { margin: 0 -1.1rem; padding: 0.35rem 1.1rem; background: #e9d9ae }

@@ -38,3 +38,8 @@ button:hover { background: #f5ebd022 }
   ol, .battery { order: 1 }
   button { padding-inline: 0.4rem }
 }
+
+@media (forced-colors: active) {
+  li[aria-current="true"] { forced-color-adjust: none; background: Highlight; color: HighlightText }
+  .battery .full { background: CanvasText }
+}

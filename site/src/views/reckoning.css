@@ -33,3 +33,7 @@ h2, h3, p { margin: 0 }
 .choices button[aria-pressed="true"] { background: var(--gold); font-weight: 700 }
 .choices :global(canvas) { width: 7rem }
 .primary { align-self: center; padding-inline: 2.5rem; font-size: 1.15rem }
+
+@media (forced-colors: active) {
+  .choices button[aria-pressed="true"] { background: Highlight; color: HighlightText }
+}
