@@ -15,9 +15,13 @@ export const idleDays = (count) => Array(count).fill(["dock", "sleep"]).flat();
 // Runs each of the named tests on one tab, and makes the script fail if any of them does.
 export async function runTests(tests) {
   const server = createServer(serve).listen(0, "127.0.0.1");
+
+  // If Chromium dies, nothing is left to wait for, and Node ends with a failure.
+  server.unref();
   await once(server, "listening");
   const profile = mkdtempSync(join(tmpdir(), "sweeper-"));
   const chromium = launch(profile);
+  const closed = once(chromium, "close");
   try {
     const tab = await openTab(connect(chromium), `http://127.0.0.1:${server.address().port}/`);
     for (const [title, test] of Object.entries(tests)) {
@@ -31,7 +35,7 @@ export async function runTests(tests) {
     }
   } finally {
     chromium.kill();
-    await once(chromium, "close");
+    await closed;
     server.close();
     rmSync(profile, { recursive: true, force: true, maxRetries: 10 });
   }
