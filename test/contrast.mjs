@@ -65,18 +65,16 @@ await runTests({
   async "no mark that's only a shape vanishes"(tab) {
     for (const contrast of themes) {
       await tab.open({ house: 2 }, { contrast });
-      const [page] = await fills(tab, "header");
-      const shapes = await looksOf(tab, "main span:empty");
+      const [{ fill: page }, ...shapes] = await looksOf(tab, "h1, main span:empty");
       const unseen = shapes.filter((shape) => shape.colors.every((color) => contrastOf(color, page) < 3));
       assert.ok(shapes.length > 0 && unseen.length === 0, `${unseen.length} of ${shapes.length} can't be seen.`);
     }
   },
 });
 
-// Expects just these of the matches to stand out from the page, and all of them to be legible.
+// Expects just these of the matches to stand out from the page behind the title, and all to be legible.
 async function expectMarked(tab, selector, positions) {
-  const [page] = await fills(tab, "header");
-  const looks = await looksOf(tab, selector);
+  const [{ fill: page }, ...looks] = await looksOf(tab, `h1, ${selector}`);
   const marked = [...looks.keys()].filter((i) => contrastOf(looks[i].fill, page) >= 3);
   assert.deepEqual(marked, positions, `Of ${selector}, [${marked}] stand out, and not [${positions}].`);
   for (const { text, fill, colors } of looks.filter((look) => look.text !== "")) {
