@@ -1,7 +1,8 @@
 // Opens the built site in Chromium, for the settings that test_tabs doesn't have.
 import { spawn } from "node:child_process";
 import { once } from "node:events";
-import { existsSync, mkdtempSync, readFileSync, rmSync } from "node:fs";
+import { existsSync, mkdtempSync, readFileSync } from "node:fs";
+import { rm } from "node:fs/promises";
 import { createServer } from "node:http";
 import { tmpdir } from "node:os";
 import { extname, join } from "node:path";
@@ -22,8 +23,9 @@ export async function runTests(tests) {
   const profile = mkdtempSync(join(tmpdir(), "sweeper-"));
   const chromium = launch(profile);
   const closed = once(chromium, "close");
+  const call = connect(chromium);
   try {
-    const tab = await openTab(connect(chromium), `http://127.0.0.1:${server.address().port}/`);
+    const tab = await openTab(call, `http://127.0.0.1:${server.address().port}/`);
     for (const [title, test] of Object.entries(tests)) {
       try {
         await test(tab);
@@ -34,10 +36,11 @@ export async function runTests(tests) {
       }
     }
   } finally {
-    chromium.kill();
+    // It may go without replying. If it were killed, its helpers would still be writing the profile.
+    call("Browser.close");
     await closed;
     server.close();
-    rmSync(profile, { recursive: true, force: true, maxRetries: 10 });
+    await rm(profile, { recursive: true, force: true, maxRetries: 10 });
   }
 }
 
