@@ -54,8 +54,8 @@ function serve(request, response) {
 function launch(profile) {
   const flags = ["--headless", "--remote-debugging-pipe", `--user-data-dir=${profile}`];
 
-  // Chromium won't start its sandbox as root.
-  if (process.getuid() === 0 || process.env.STET_NO_BROWSER_SANDBOX) flags.push("--no-sandbox");
+  // Chromium won't start its sandbox as root, but only whoever runs the tests may choose to go without.
+  if (process.env.STET_NO_BROWSER_SANDBOX) flags.push("--no-sandbox");
   return spawn(process.env.CHROME_PATH ?? process.env.CHROME ?? "chromium", flags, {
     stdio: ["ignore", "ignore", "ignore", "pipe", "pipe"],
     timeout: 600_000,
