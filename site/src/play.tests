@@ -1,7 +1,8 @@
 import json
 import test_tabs { BrowserTab, css, open_blank_tab, open_tab, wait }
 import ./steps {
-  charge, entries, idle_days, next_morning, open_number_2, open_with_cat, sail, shows_cat,
+  charge, entries, idle_days, make_guess, next_morning, open_number_2, open_save, open_second_tab,
+  open_with_cat, pick_answers, sail, shows_cat, today,
 }
 
 with test_tabs
@@ -64,11 +65,10 @@ test "agreeing to end Monday doesn't end the Tuesday that another tab has reache
   first = open_number_2()
   first.click("End the day")
   expect first.is_visible("Stay in port")
-  second = open_tab("/")
-  second.set_reduced_motion(true)
+  second = open_second_tab()
   next_morning(second)
   if first.is_visible("Stay in port") { first.click("Stay in port") }
-  expect second.texts(css("li[aria-current=true]")) == ["Tue"]
+  expect today(second) == "Tue"
   expect second.texts(css(".book [role=status]")) == ["Choose a place on the chart."]
 }
 
@@ -101,12 +101,14 @@ fn expect_kept_despite(errand: Errand, newer_save: Str) {
   match errand {
     :passage => sail(tab, "Four Pillars")
     :question => tab.click("End the day")
-    :guess => for answer in ["A move", "Old Stripes"] { tab.click(answer) }
-    :replay => for step in ["A move", "Old Stripes", "Look up", "Live this week again"] {
-      tab.click(step)
+    :guess => pick_answers(tab)
+    :replay => {
+      make_guess(tab)
+      tab.click("Live this week again")
     }
-    :adoption => for step in ["A move", "Old Stripes", "Look up", "Try this house with a cat"] {
-      tab.click(step)
+    :adoption => {
+      make_guess(tab)
+      tab.click("Try this house with a cat")
     }
   }
 
@@ -131,11 +133,8 @@ fn open_screen(screen: Screen) -> BrowserTab {
       :reckoning | :finale => idle_days(7)
     }
   )
-  if screen is :reckoning | :finale {
-    for answer in ["A move", "Old Stripes"] { tab.click(answer) }
-  }
-
-  if screen == :finale { tab.click("Look up") }
+  if screen == :reckoning { pick_answers(tab) }
+  if screen == :finale { make_guess(tab) }
   tab
 }
 
@@ -247,11 +246,11 @@ test "a first visit has no cat, and the household dialog gives one or takes it a
 }
 
 test "an old save has no cat, and its last screen offers one, after asking" {
-  tab = open_with_save(`{"house":2,"moves":[{"sail":"plant"}]}`)
+  tab = open_save(`{"house":2,"moves":[{"sail":"plant"}]}`)
   expect not shows_cat(tab)
   tab.click("Push into view: the Brass Tooth")
   for _ in 0..7 { next_morning(tab) }
-  for step in ["A move", "Old Stripes", "Look up"] { tab.click(step) }
+  make_guess(tab)
   expect tab.has_text(css("#monday .truth"), "Robin came across the key")
 
   (story, save) = (tab.texts(css("article")), tab.stored(:local, "voyage"))
@@ -270,7 +269,7 @@ test "an old save has no cat, and its last screen offers one, after asking" {
 
 test "living a week again keeps its cat" {
   tab = open_with_cat(2, moves: idle_days(7))
-  for step in ["A move", "Old Stripes", "Look up"] { tab.click(step) }
+  make_guess(tab)
   expect shows_cat(tab) and not tab.is_visible("Try this house with a cat")
   tab.click("Live this week again")
   tab.click("Start again")
@@ -279,7 +278,7 @@ test "living a week again keeps its cat" {
 
 fn expect_monday_with_cat(tab: BrowserTab) {
   expect shows_cat(tab) and tab.is_visible("No. 2: change household")
-  expect tab.texts(css("li[aria-current=true]")) == ["Mon"] and charge(tab) == "Charge: 6 of 6"
+  expect today(tab) == "Mon" and charge(tab) == "Charge: 6 of 6"
 }
 
 test "a save can't cheat" {
@@ -287,19 +286,11 @@ test "a save can't cheat" {
   expect charge(tab) == "Charge: 6 of 6" and tab.count(css(".find")) == 0
 }
 
-fn open_with_save(text: Str) -> BrowserTab {
-  tab = open_blank_tab()
-  tab.store(:local, "voyage", text)
-  tab.set_reduced_motion(true)
-  tab.visit("/")
-  tab
-}
-
 fn warnings(tab: BrowserTab) -> List<Text> { tab.texts(css("main > [role=alert]")) }
 
 test "a damaged save gives a new week and says so, and isn't written over just by looking" {
   text = each(damaged, "", "null", `{"house":2,"moves":["fly"]}`)
-  tab = open_with_save(text)
+  tab = open_save(text)
   expect charge(tab) == "Charge: 6 of 6"
   expect tab.stored(:local, "voyage") == text
   for step in ["End the day", "Keep exploring", "How to play", "Set sail"] { tab.click(step) }
@@ -312,7 +303,7 @@ test "a damaged save gives a new week and says so, and isn't written over just b
 }
 
 test "the message goes once a new week is saved, and a reload shows that week" {
-  tab = open_with_save(damaged)
+  tab = open_save(damaged)
   expect warnings(tab).size == 1
   if each(true, false) {
     sail(tab, "Four Pillars")
@@ -328,7 +319,7 @@ test "the message goes once a new week is saved, and a reload shows that week" {
 }
 
 test "the message stays if the new week can't be saved" {
-  tab = open_with_save(damaged)
+  tab = open_save(damaged)
   tab.set_storage_full(true)
   sail(tab, "Four Pillars")
   expect warnings(tab).size == 1 and tab.stored(:local, "voyage") == damaged

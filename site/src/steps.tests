@@ -1,6 +1,6 @@
 // Steps that the page tests share.
 import json
-import test_tabs { BrowserTab, css, open_blank_tab }
+import test_tabs { BrowserTab, css, open_blank_tab, open_tab }
 import ./rules/household { HouseNumber }
 import ./rules/record { Record }
 import ./rules/voyage { Move }
@@ -19,12 +19,23 @@ pub fn open_with_cat(house: HouseNumber, moves: List<Move> = []) -> BrowserTab {
   open_week(Record { house, has_cat: true, moves })
 }
 
-fn open_week(record: Record, has_motion: Bool = false) -> BrowserTab {
+pub fn open_week(record: Record, has_motion: Bool = false) -> BrowserTab {
+  open_save(json.encode(record), has_motion: has_motion)
+}
+
+pub fn open_save(text: Str, has_motion: Bool = false) -> BrowserTab {
   tab = open_blank_tab()
-  tab.store(:local, "voyage", json.encode(record))
+  tab.store(:local, "voyage", text)
   tab.set_reduced_motion(not has_motion)
   tab.visit("/")
   tab.set_frame_rate(4)
+  tab
+}
+
+// It shares the save of the tabs that are already open.
+pub fn open_second_tab() -> BrowserTab {
+  tab = open_tab("/")
+  tab.set_reduced_motion(true)
   tab
 }
 
@@ -44,7 +55,20 @@ pub fn next_morning(tab: BrowserTab) {
   tab.click(css(".book footer button"))
 }
 
+// The answers that are left out are the right ones at number 2.
+pub fn pick_answers(tab: BrowserTab, situation: Str = "A move", giant: Str = "Old Stripes") {
+  tab.click(situation)
+  tab.click(giant)
+}
+
+pub fn make_guess(tab: BrowserTab, situation: Str = "A move", giant: Str = "Old Stripes") {
+  pick_answers(tab, situation: situation, giant: giant)
+  tab.click("Look up")
+}
+
 pub fn entries(tab: BrowserTab) -> List<Text> { tab.texts(css(".entry")) }
+
+pub fn today(tab: BrowserTab) -> Text { tab.texts(css("li[aria-current=true]")).join(" and ") }
 
 pub fn charge(tab: BrowserTab) -> Text { tab.name_of(css(".battery")) }
 

@@ -4,7 +4,9 @@ import ../art/layout { Point }
 import ../rules/geography { Place }
 import ../rules/record { Record }
 import ../rules/voyage { Move }
-import ../steps { charge, end_day, entries, next_morning, open_number_2, open_with_cat, sail }
+import ../steps {
+  charge, end_day, entries, make_guess, next_morning, open_number_2, open_with_cat, sail, today,
+}
 
 with test_tabs
 
@@ -94,7 +96,7 @@ test "a flat battery goes nowhere until morning" {
   end_day(tab)
   tab.click("Wake on Tuesday")
   expect charge(tab) == "Charge: 6 of 6"
-  expect tab.texts(css("li[aria-current=true]")) == ["Tue"]
+  expect today(tab) == "Tue"
 }
 
 test "a day isn't thrown away without asking" {
@@ -138,7 +140,7 @@ test "a thing that's stolen unseen stays on the chart until the robot goes back 
   expect not marks_lair(tab) and not is_ginger(tab, 717, 106) and not speaks_of_cat(tab)
 
   for _ in 0..6 { next_morning(tab) }
-  for step in ["A move", "Old Stripes", "Look up"] { tab.click(step) }
+  make_guess(tab)
   expect tab.texts(css("#monday .truth")).last()
     == "The cat took the key to the new house from beside the houseplant, and hid it under the fridge."
   expect tab.texts(css(".glossary tbody tr"))[1]
@@ -171,7 +173,7 @@ test "the cat is heard and charted at its lair, gives up its hoard, and rides un
   expect tab.texts(css("#about-plant .fare")) == ["Charge needed: 2"]
   expect tab.texts(css("#about-shoes .fare")) == ["Charge needed: 1"]
   for _ in 0..5 { next_morning(tab) }
-  for step in ["A move", "Old Stripes", "Look up"] { tab.click(step) }
+  make_guess(tab)
   expect tab.texts(css(".glossary tbody tr"))[1]
     == "The Brass Tooth The key to the new house Frankie found it on Thursday."
 }

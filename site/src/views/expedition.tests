@@ -1,12 +1,12 @@
 // No claim says what a view draws, so these tests read the page back after each move of a week.
 import json
-import test_tabs { BrowserTab, css, open_blank_tab }
+import test_tabs { BrowserTab, css }
 import ../rules/finds { Find }
 import ../rules/fixtures { random_moves }
 import ../rules/index
 import ../rules/record { Record }
 import ../rules/voyage { Voyage }
-import ../steps { entries, open_number_2 }
+import ../steps { entries, open_number_2, open_week }
 import ../words/narration { locate, narrate, scent_of }
 import ../words/prose { capitalized }
 
@@ -18,10 +18,7 @@ test "the page shows what the robot knows, and no more" {
   // One of each story, and one with a cat.
   (house, has_cat) = each((1, false), (2, false), (17, false), (2, true))
   moves = random_moves(house, 1, has_cat: has_cat)
-  tab = open_blank_tab()
-  tab.store(:local, "voyage", json.encode(Record { house, has_cat }))
-  tab.set_reduced_motion(true)
-  tab.visit("/")
+  tab = open_week(Record { house, has_cat })
   for count in 0..=moves.size {
     record = Record { house, has_cat, moves: moves[..count] }
     tab.store(:local, "voyage", json.encode(record))

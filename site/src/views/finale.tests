@@ -2,7 +2,7 @@ import json
 import test_tabs { BrowserTab, css }
 import ../rules/record { Record }
 import ../rules/voyage { Move }
-import ../steps { charge, idle_days, next_morning, open_number_2, sail }
+import ../steps { charge, idle_days, make_guess, next_morning, open_number_2, sail }
 
 with test_tabs
 
@@ -21,9 +21,7 @@ fn finish_week() -> BrowserTab {
 
 fn answer(situation: Str, giant: Str) -> BrowserTab {
   tab = finish_week()
-  tab.click(situation)
-  tab.click(giant)
-  tab.click("Look up")
+  make_guess(tab, situation: situation, giant: giant)
   tab
 }
 
@@ -66,7 +64,7 @@ test "the last screen tells Sunday's deeds and finds, and then the scene that le
   tab = open_number_2(
     moves: idle_days(6) + [Move.sail(:plant), :handle(:push, :house_key), :dock, :sleep]
   )
-  for step in ["A move", "Old Stripes", "Look up"] { tab.click(step) }
+  make_guess(tab)
   told = tab.texts(css("#sunday .truth, #afterward .truth"))
   beginnings = [
     "The robot left the key",
@@ -84,7 +82,7 @@ test "at No. 2, the bed is whole in the pictures, in Friday's scene and in Lost 
   expect tab.name_of(css("figure")) == "The Endless Night, with the Rattling Purse"
   expect tab.texts(css(".underfoot h3")) == ["The Rattling Purse hidden"]
   for _ in 0..2 { next_morning(tab) }
-  for step in ["A move", "Old Stripes", "Look up"] { tab.click(step) }
+  make_guess(tab)
   expect tab.texts(css("h2")) == ["The Echoing Sea"]
   expect tab.has_text(css(".glossary"), "It stayed under the bed.")
   friday = tab.texts(css("#friday .truth"))[0]

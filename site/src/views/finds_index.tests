@@ -1,6 +1,9 @@
 import test_tabs { BrowserTab, TestColor, css, open_tab, wait }
 import ../rules/voyage { Move }
-import ../steps { charge, end_day, idle_days, next_morning, open_number_2, open_with_cat, sail }
+import ../steps {
+  charge, end_day, idle_days, next_morning, open_number_2, open_second_tab, open_with_cat,
+  pick_answers, sail,
+}
 
 with test_tabs
 
@@ -177,8 +180,7 @@ fn colors(tab: BrowserTab, selector: Str) -> List<TestColor> {
 test "an open index follows the moves and the new week of another tab" {
   reader = open_number_2()
   reader.click("Finds")
-  player = open_tab("/")
-  player.set_reduced_motion(true)
+  player = open_second_tab()
   sail(player, "Lone Tree")
   expect rows(reader) == ["{tooth} | Hidden at the Lone Tree"]
   player.click("Swallow: the Brass Tooth")
@@ -190,7 +192,7 @@ test "an open index follows the moves and the new week of another tab" {
 
 test "looking at the index keeps a guess that's half made" {
   tab = open_number_2(moves: idle_days(7))
-  for answer in ["A move", "Old Stripes"] { tab.click(answer) }
+  pick_answers(tab)
   save = tab.stored(:local, "voyage")
   expect look_up(tab) == [] and tab.stored(:local, "voyage") == save
   tab.click("Look up")

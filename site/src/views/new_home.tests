@@ -1,5 +1,7 @@
-import test_tabs { BrowserTab, css, open_tab, wait }
-import ../steps { charge, idle_days, next_morning, open_number_2, sail }
+import test_tabs { BrowserTab, css, wait }
+import ../steps {
+  charge, idle_days, make_guess, next_morning, open_number_2, open_second_tab, sail, today,
+}
 
 with test_tabs
 
@@ -25,7 +27,7 @@ test "pressing Enter or Space again and again on the house's number keeps the we
       expect tab.stored(:local, "voyage") == save
       expect tab.has_text(css("dialog"), "This replaces your week at No. 2.")
       tab.reload()
-      expect tab.is_visible(house_button) and tab.texts(css("li[aria-current=true]")) == ["Tue"]
+      expect tab.is_visible(house_button) and today(tab) == "Tue"
       expect tab.texts(css(".hold h3")) == ["The Brass Tooth"]
     }
   }
@@ -33,7 +35,7 @@ test "pressing Enter or Space again and again on the house's number keeps the we
 
 test "pressing Enter twice on “Try another household” keeps the finished story" {
   tab = open_number_2(moves: idle_days(7))
-  for step in ["A quarrel", "Old Stripes", "Look up"] { tab.click(step) }
+  make_guess(tab, situation: "A quarrel")
   story = tab.texts(css("article"))
   tab.press_in("Try another household", "enter")
   tab.press("enter")
@@ -55,15 +57,14 @@ test "the keyboard alone can type a number and move in, and “Move in” takes 
 
 fn expect_monday_at(tab: BrowserTab, number: Str) {
   expect tab.count(css("dialog")) == 0 and tab.is_visible("No. {number}: change household")
-  expect tab.texts(css("li[aria-current=true]")) == ["Mon"]
+  expect today(tab) == "Mon"
 }
 
 test "the dialog closes when another tab moves the week on, and can be opened again" {
   first = open_number_2()
   first.click(house_button)
   first.type(number_field, "17")
-  second = open_tab("/")
-  second.set_reduced_motion(true)
+  second = open_second_tab()
   sail(second, "Lone Tree")
   expect first.count(css("dialog")) == 0
   for tab in [first, second] { expect_at_lone_tree(tab) }
