@@ -63,6 +63,14 @@ pub table berth(place: Place) -> Point {
   :boxes        => Point(758, 480)
 }
 
+pub const token_radius = 17.0
+
+// The middle of a token for a find that's charted at a place. Their row runs leftward from
+// number 0.
+pub fn token(place: Place, number: Int) -> Point {
+  Point(site(place).x + 44.0 - 24.0 * F64(number), site(place).y + 12.0)
+}
+
 // Where the cat lies if a place is its lair, clear of the finds that are charted there.
 pub fn perch(lair: Place) -> Point { Point(site(lair).x - 26.0, site(lair).y - 12.0) }
 

@@ -12,6 +12,9 @@ fn is_on_floor(point: Point) -> Bool {
 
 expect not is_on_floor(Point(513, 150))
 
+// The chart's tests ask `token` where to look, so they wouldn't notice if the row moved.
+expect token(:plant, 0) == Point(154, 147) and token(:plant, 3) == Point(82, 147)
+
 test "no course goes through a wall" {
   for from in Place.all {
     for to in Place.all {

@@ -54,13 +54,14 @@ pub fn Survey.draw(self, quill: Ink) {
     }
 
     for i, find in mark.left {
-      quill.at(site.x + 44.0 - 24.0 * F64(i), site.y + 12.0, () => draw_token(quill, find))
+      center = layout.token(mark.place, i)
+      quill.at(center.x, center.y, () => draw_token(quill, find))
     }
   }
 }
 
 fn draw_token(quill: Ink, find: Find) {
-  quill.shape("#fffaea", circle(0, 0, 17))
+  quill.shape("#fffaea", circle(0, 0, layout.token_radius))
   quill.at(0, 0, () => trinkets.draw(quill, find), scale: 0.46)
 }
 

@@ -7,6 +7,7 @@ import ../rules/voyage { Move }
 import ../steps {
   charge, end_day, entries, make_guess, next_morning, open_number_2, open_with_cat, sail, today,
 }
+import ./pixels { color }
 
 with test_tabs
 
@@ -15,23 +16,23 @@ const blank_paper = TestColor { r: 0xef, g: 0xe6, b: 0xcc, a: 255 }
 
 test "the floor is drawn as sea, and the walls as land" {
   tab = open_number_2()
-  (floor, wall) = (color(tab, "#sea", 400, 340), color(tab, "#sea", 513, 150))
+  (floor, wall) = (color(tab, :sea, 400, 340), color(tab, :sea, 513, 150))
   expect floor.g > floor.r and wall.r > wall.g
 }
 
 test "the dock is inked in, the rest is only sketched, and there are no mountains yet" {
   tab = open_number_2()
-  expect color(tab, "#survey", 108, 338).g == 0x53
-  expect color(tab, "#survey", 866, 330) == blank_paper
-  expect color(tab, "#survey", 838, 520).a == 0
+  expect color(tab, :survey, 108, 338).g == 0x53
+  expect color(tab, :survey, 866, 330) == blank_paper
+  expect color(tab, :survey, 838, 520).a == 0
 }
 
 test "an expedition moves the robot, spends charge, inks the place in and is written up" {
   tab = open_number_2()
-  expect color(tab, "#traffic", 178, 338) == robot_lamp
+  expect color(tab, :traffic, 178, 338) == robot_lamp
   sail(tab, "Black Cliff")
-  expect color(tab, "#traffic", 810, 338) == robot_lamp and color(tab, "#traffic", 178, 338).a == 0
-  expect color(tab, "#survey", 866, 330).r == 0x2a
+  expect color(tab, :traffic, 810, 338) == robot_lamp and color(tab, :traffic, 178, 338).a == 0
+  expect color(tab, :survey, 866, 330).r == 0x2a
   expect charge(tab) == "Charge: 5 of 6"
   expect entries(tab).any(line => line.starts_with("I discovered the Black Cliff."))
 }
@@ -46,32 +47,32 @@ test "a place's tags give its fare, and who walks there once that's known" {
 
 test "a room has a mark for each thing that fell there, until it's found" {
   tab = open_number_2()
-  expect color(tab, "#traffic", 397, 102).a == 255 and color(tab, "#traffic", 439, 102).a == 255
+  expect color(tab, :traffic, 397, 102).a == 255 and color(tab, :traffic, 439, 102).a == 255
   sail(tab, "Lone Tree")
-  expect color(tab, "#traffic", 397, 102).a < 255 and color(tab, "#traffic", 418, 102).a == 255
+  expect color(tab, :traffic, 397, 102).a < 255 and color(tab, :traffic, 418, 102).a == 255
   sail(tab, "Woolen Steppe")
-  expect color(tab, "#traffic", 418, 102).a == 0
+  expect color(tab, :traffic, 418, 102).a == 0
 }
 
 test "a find that's left behind is marked on the chart" {
   tab = open_number_2()
   sail(tab, "Lone Tree")
-  expect color(tab, "#survey", 160, 140).a == 255
+  expect color(tab, :survey, 160, 140).a == 255
   tab.click("Keep: the Brass Tooth")
-  expect color(tab, "#survey", 160, 140).a == 0
+  expect color(tab, :survey, 160, 140).a == 0
 }
 
 test "rings surround the day's scene" {
   tab = open_number_2()
-  expect color(tab, "#traffic", 320.7, 100).a > 0 and color(tab, "#traffic", 336.7, 540).a == 0
+  expect color(tab, :traffic, 320.7, 100).a > 0 and color(tab, :traffic, 336.7, 540).a == 0
   next_morning(tab)
-  expect color(tab, "#traffic", 320.7, 100).a == 0 and color(tab, "#traffic", 336.7, 540).a > 0
+  expect color(tab, :traffic, 320.7, 100).a == 0 and color(tab, :traffic, 336.7, 540).a > 0
 }
 
 test "a mark is red for a thing that fell in view, and yellow for one that's hidden" {
   tab = open_number_2(moves: [:dock, :sleep, :sail(:bed), :sail(:laundry), :dock, :sleep])
-  expect color(tab, "#traffic", 85, 466).g == 0x37
-  expect color(tab, "#traffic", 397, 102).g == 0xcf
+  expect color(tab, :traffic, 85, 466).g == 0x37
+  expect color(tab, :traffic, 397, 102).g == 0xcf
 }
 
 test "orders that are given under way are ignored" {
@@ -110,14 +111,14 @@ test "a day isn't thrown away without asking" {
   expect tab.is_visible("Choose a place on the chart.")
 }
 
-// Whether the chart has a find's white token at a place.
+// Whether the chart has a find's token at a place, by the white above the find's picture.
 fn has_token(tab: BrowserTab, place: Place) -> Bool {
-  site = layout.site(place)
-  color(tab, "#survey", site.x + 44.0, site.y - 2.0) == TestColor { r: 255, g: 250, b: 234, a: 255 }
+  center = layout.token(place, 0)
+  color(tab, :survey, center.x, center.y - 14.0) == TestColor { r: 255, g: 250, b: 234, a: 255 }
 }
 
 fn is_ginger(tab: BrowserTab, x: F64, y: F64) -> Bool {
-  fur = color(tab, "#traffic", x, y)
+  fur = color(tab, :traffic, x, y)
   fur.a == 255 and fur.r > 2 * fur.b + 60
 }
 
@@ -228,10 +229,8 @@ test "on a phone, no label covers the robot, a find, a room's name or another la
 
     // The robot where it stands, and four finds at every place.
     var discs: List<(Point, F64)> = [(layout.berth(place), 21.0)]
-    for site in Place.all.map(layout.site) {
-      for i in 0..4 {
-        discs.push((Point(site.x + 44.0 - 24.0 * F64(i), site.y + 12.0), 17.0))
-      }
+    for other in Place.all {
+      for i in 0..4 { discs.push((layout.token(other, i), layout.token_radius)) }
     }
 
     labels = boxes_on_chart(tab, ".ribbon, .tags, .room").filter(box => box.width > 0.0)
@@ -271,10 +270,4 @@ fn boxes_on_chart(tab: BrowserTab, selector: Str) -> List<BoundingBox> {
 fn distance(point: Point, box: BoundingBox) -> F64 {
   nearest = Point(point.x.clamp(box.x, box.x + box.width), point.y.clamp(box.y, box.y + box.height))
   point.distance_to(nearest)
-}
-
-// The color of one layer, at a point in the chart's own units.
-fn color(tab: BrowserTab, layer: Str, x: F64, y: F64) -> TestColor {
-  scale = tab.bounding_box(css(layer)).width / layout.width
-  tab.color_at(css(layer), x * scale, y * scale)
 }

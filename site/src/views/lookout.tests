@@ -1,13 +1,13 @@
 import test_tabs { BrowserTab, css }
 import ../steps { next_morning, open_number_2, open_with_cat, sail }
+import ./pixels { color }
 
 with test_tabs
 
 // Whether Old Stripes' green sock is this far across the picture, just above the floor.
 fn shows_sock(tab: BrowserTab, x: F64) -> Bool {
-  scale = tab.bounding_box(css("#vista")).width / vista.width
-  color = tab.color_at(css("#vista"), x * scale, 217.0 * scale)
-  color.g > color.r + 40
+  sock = color(tab, :vista, x, 217)
+  sock.g > sock.r + 40
 }
 
 test "a giant's feet are drawn only where and when the giant is there" {
@@ -39,9 +39,8 @@ test "the giants stand back to back when they bicker, and toe to toe when they d
 }
 
 fn shows_fur(tab: BrowserTab, x: F64, y: F64) -> Bool {
-  scale = tab.bounding_box(css("#vista")).width / vista.width
-  color = tab.color_at(css("#vista"), x * scale, y * scale)
-  (color.r, color.g, color.b) == (0xe0, 0x8a, 0x36)
+  fur = color(tab, :vista, x, y)
+  (fur.r, fur.g, fur.b) == (0xe0, 0x8a, 0x36)
 }
 
 test "the cat is drawn climbing from its lair, and then on the robot's back until dusk" {
