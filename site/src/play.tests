@@ -1,15 +1,11 @@
 import json
 import test_tabs { BrowserTab, css, open_blank_tab, open_tab, wait }
 import ./steps {
-  charge, entries, idle_days, make_guess, next_morning, open_number_2, open_save, open_second_tab,
-  open_with_cat, pick_answers, sail, shows_cat, today,
+  charge, damaged, entries, expect_at_lone_tree, idle_days, make_guess, next_morning, open_number_2,
+  open_save, open_second_tab, pick_answers, sail, today, warnings,
 }
 
 with test_tabs
-
-const number_field = "House number, from 1 to 9999"
-const cat_field = "With a cat, for a harder week"
-const damaged = `{"house":-4}`
 
 test "a reload keeps the week" {
   tab = open_number_2()
@@ -22,9 +18,9 @@ test "a reload keeps the week" {
 
 test "a reload keeps the household, even before the first move" {
   tab = open_tab("/")
-  house_button = tab.texts(css(".tools button"))
+  tools = tab.texts(css(".tools button"))
   tab.reload()
-  expect tab.texts(css(".tools button")) == house_button
+  expect tab.texts(css(".tools button")) == tools
 }
 
 test "at each stage of a first visit, a tab that's opened afresh shows the same" {
@@ -198,95 +194,18 @@ test "no dialog that's open when another tab saves a week can change that week" 
   }
 }
 
-test "moving house needs a real number, and can be called off" {
-  tab = open_number_2(moves: [:sail(:sofa)])
-  tab.click("No. 2: change household")
-  expect tab.has_text(css("dialog"), "This replaces your week at No. 2.")
-  for wrong in ["", "0", "10000", "six"] {
-    tab.type(number_field, wrong)
-    tab.press("enter")
-    expect tab.is_disabled("Move in")
-  }
-
-  tab.click("Stay here")
-  expect charge(tab) == "Charge: 4 of 6"
-}
-
-test "moving house in the middle of a passage starts afresh" {
-  tab = open_number_2(has_motion: true)
-  tab.click("Sail to the Four Pillars")
-  tab.click("No. 2: change household")
-  tab.type(number_field, "2")
-  tab.click("Move in")
-  wait(3s)
-  expect charge(tab) == "Charge: 6 of 6"
-}
-
-test "the suggested household has a different story, and moving in goes there" {
+test "“How to play” stays open when another tab moves the week on" {
   tab = open_number_2()
-  tab.click("No. 2: change household")
-  number = tab.value(number_field).to_int() else panic("no number was suggested")
-  expect Household(number).situation != :move
-  tab.click("Move in")
-  expect tab.is_visible("No. {number}: change household")
-}
-
-test "a first visit has no cat, and the household dialog gives one or takes it away" {
-  tab = open_tab("/")
-  expect not shows_cat(tab)
-  for wants_cat in [true, false] {
-    tab.click(css(".tools button:last-child"))
-    expect tab.is_checked(cat_field) != wants_cat
-    tab.type(number_field, "2")
-    tab.click(cat_field)
-    tab.click("Move in")
-    expect shows_cat(tab) == wants_cat
-    expect tab.stored(:local, "voyage") == json.encode(Record { house: 2, has_cat: wants_cat })
-  }
-}
-
-test "an old save has no cat, and its last screen offers one, after asking" {
-  tab = open_save(`{"house":2,"moves":[{"sail":"plant"}]}`)
-  expect not shows_cat(tab)
-  tab.click("Push into view: the Brass Tooth")
-  for _ in 0..7 { next_morning(tab) }
-  make_guess(tab)
-  expect tab.has_text(css("#monday .truth"), "Robin came across the key")
-
-  (story, save) = (tab.texts(css("article")), tab.stored(:local, "voyage"))
-  tab.click("Try this house with a cat")
-  expect tab.has_text(css("dialog"), "Live this week again, with a cat?")
-  tab.click("Keep the story")
-  expect tab.texts(css("article")) == story and tab.stored(:local, "voyage") == save
-
-  tab.click("Try this house with a cat")
-  tab.click("Start again")
-  expect_monday_with_cat(tab)
-  tab.reload()
-  expect_monday_with_cat(tab)
-  expect_monday_with_cat(open_tab("/"))
-}
-
-test "living a week again keeps its cat" {
-  tab = open_with_cat(2, moves: idle_days(7))
-  make_guess(tab)
-  expect shows_cat(tab) and not tab.is_visible("Try this house with a cat")
-  tab.click("Live this week again")
-  tab.click("Start again")
-  expect_monday_with_cat(tab)
-}
-
-fn expect_monday_with_cat(tab: BrowserTab) {
-  expect shows_cat(tab) and tab.is_visible("No. 2: change household")
-  expect today(tab) == "Mon" and charge(tab) == "Charge: 6 of 6"
+  tab.click("How to play")
+  tab.store(:local, "voyage", `{"house":2,"moves":[{"sail":"plant"}]}`)
+  expect_at_lone_tree(tab)
+  expect tab.is_visible("Set sail")
 }
 
 test "a save can't cheat" {
   tab = open_number_2(moves: [:handle(:keep, :house_key), :sail(:boxes), :sleep])
   expect charge(tab) == "Charge: 6 of 6" and tab.count(css(".find")) == 0
 }
-
-fn warnings(tab: BrowserTab) -> List<Text> { tab.texts(css("main > [role=alert]")) }
 
 test "a damaged save gives a new week and says so, and isn't written over just by looking" {
   text = each(damaged, "", "null", `{"house":2,"moves":["fly"]}`)
@@ -340,28 +259,9 @@ test "a passage that began before the message doesn't replace the save that it w
   expect warnings(tab).size == 1 and tab.stored(:local, "voyage") == damaged
 }
 
-test "a passage that replaces an unreadable save leaves the household dialog open" {
-  tab = open_number_2(has_motion: true)
-  tab.store(:local, "voyage", damaged)
-  sail(tab, "Four Pillars")
-  tab.click("No. 2: change household")
-  wait(3s)
-  expect warnings(tab) == [] and tab.is_visible("Move in")
-}
-
 test "a guess doesn't replace an unreadable save before the message has shown" {
   tab = open_screen(:reckoning)
   tab.store(:local, "voyage", damaged, is_heard: false)
   tab.click("Look up")
   expect warnings(tab).size == 1 and tab.stored(:local, "voyage") == damaged
-}
-
-test "moving in still works after moves that couldn't be saved" {
-  tab = open_number_2()
-  tab.set_storage_full(true)
-  sail(tab, "Four Pillars")
-  tab.click("No. 2: change household")
-  tab.type(number_field, "17")
-  tab.click("Move in")
-  expect tab.is_visible("No. 17: change household")
 }

@@ -5,6 +5,12 @@ import ./rules/household { HouseNumber }
 import ./rules/record { Record }
 import ./rules/voyage { Move }
 
+pub const house_button = "No. 2: change household"
+pub const number_field = "House number, from 1 to 9999"
+
+// A save that can't be read.
+pub const damaged = `{"house":-4}`
+
 // At number 2, Robin (Old Stripes) has a job in Halifax, and Frankie (Squeak the Red) has doubts.
 // Robin haunts the plant, the rug and the laundry, and Frankie the sofa, the bath and the desk. On
 // Monday, Robin's key is behind the plant and a button is under the rug.
@@ -55,6 +61,13 @@ pub fn next_morning(tab: BrowserTab) {
   tab.click(css(".book footer button"))
 }
 
+// From number 2, by the household dialog.
+pub fn move_to(tab: BrowserTab, number: Str) {
+  tab.click(house_button)
+  tab.type(number_field, number)
+  tab.click("Move in")
+}
+
 // The answers that are left out are the right ones at number 2.
 pub fn pick_answers(tab: BrowserTab, situation: Str = "A move", giant: Str = "Old Stripes") {
   tab.click(situation)
@@ -73,3 +86,16 @@ pub fn today(tab: BrowserTab) -> Text { tab.texts(css("li[aria-current=true]")).
 pub fn charge(tab: BrowserTab) -> Text { tab.name_of(css(".battery")) }
 
 pub fn shows_cat(tab: BrowserTab) -> Bool { tab.count(css("header .cat")) == 1 }
+
+pub fn warnings(tab: BrowserTab) -> List<Text> { tab.texts(css("main > [role=alert]")) }
+
+pub fn expect_monday_at(tab: BrowserTab, number: Str) {
+  expect tab.count(css("dialog")) == 0 and tab.is_visible("No. {number}: change household")
+  expect today(tab) == "Mon" and charge(tab) == "Charge: 6 of 6"
+}
+
+// At number 2, after the day's first sailing.
+pub fn expect_at_lone_tree(tab: BrowserTab) {
+  expect tab.is_visible(house_button) and charge(tab) == "Charge: 4 of 6"
+  expect tab.texts(css(".destination[aria-current=true] .ribbon")) == ["The Lone Tree"]
+}

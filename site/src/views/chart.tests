@@ -100,17 +100,6 @@ test "a flat battery goes nowhere until morning" {
   expect today(tab) == "Tue"
 }
 
-test "a day isn't thrown away without asking" {
-  tab = open_number_2()
-  tab.click("End the day")
-  tab.click("Stay in port")
-  wait(3s)
-  tab.double_click("Wake on Tuesday")
-  tab.click("Keep exploring")
-  wait(3s)
-  expect tab.is_visible("Choose a place on the chart.")
-}
-
 // Whether the chart has a find's token at a place, by the white above the find's picture.
 fn has_token(tab: BrowserTab, place: Place) -> Bool {
   center = layout.token(place, 0)

@@ -1,6 +1,5 @@
-// No claim says what a view draws, so these tests read the page back after each move of a week.
 import json
-import test_tabs { BrowserTab, css }
+import test_tabs { BrowserTab, css, wait }
 import ../rules/finds { Find }
 import ../rules/fixtures { random_moves }
 import ../rules/index
@@ -12,6 +11,7 @@ import ../words/prose { capitalized }
 
 with test_tabs
 
+// No claim says what a view draws, so the next two tests read the page back after each move.
 test "the page shows what the robot knows, and no more" {
   set_time_limit(120s)
 
@@ -79,4 +79,15 @@ fn expect_finds(tab: BrowserTab, week: Voyage) {
   expect tab.texts(css(".underfoot h3")) == underfoot
   expect tab.count(css(".bin [role=img]")) == swallowed.size
   for name in swallowed { expect tab.count(css(".bin [aria-label='{name}']")) == 1 }
+}
+
+test "a day isn't thrown away without asking" {
+  tab = open_number_2()
+  tab.click("End the day")
+  tab.click("Stay in port")
+  wait(3s)
+  tab.double_click("Wake on Tuesday")
+  tab.click("Keep exploring")
+  wait(3s)
+  expect tab.is_visible("Choose a place on the chart.")
 }

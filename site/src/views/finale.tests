@@ -1,8 +1,11 @@
 import json
-import test_tabs { BrowserTab, css }
+import test_tabs { BrowserTab, css, open_tab }
 import ../rules/record { Record }
 import ../rules/voyage { Move }
-import ../steps { charge, idle_days, make_guess, next_morning, open_number_2, sail }
+import ../steps {
+  expect_monday_at, idle_days, make_guess, next_morning, open_number_2, open_save, open_with_cat,
+  sail, shows_cat,
+}
 
 with test_tabs
 
@@ -96,8 +99,8 @@ test "the week can be lived again from the start" {
   tab.click("Live this week again")
   tab.click("Start again")
   expect tab.bounding_box(css(".chart")).y > 0.0
-  expect charge(tab) == "Charge: 6 of 6" and tab.texts(css(".pages h2")) == ["The First Day"]
-  expect tab.is_visible("No. 2: change household")
+  expect_monday_at(tab, "2")
+  expect tab.texts(css(".pages h2")) == ["The First Day"]
   expect tab.stored(:local, "voyage") == json.encode(Record { house: 2 })
 }
 
@@ -111,6 +114,42 @@ test "living the week again asks first, and declining changes nothing" {
   expect tab.count(css("dialog")) == 0 and tab.texts(css("article")) == story
   tab.reload()
   expect tab.texts(css("article")) == story and tab.stored(:local, "voyage") == save
+}
+
+test "an old save has no cat, and its last screen offers one, after asking" {
+  tab = open_save(`{"house":2,"moves":[{"sail":"plant"}]}`)
+  expect not shows_cat(tab)
+  tab.click("Push into view: the Brass Tooth")
+  for _ in 0..7 { next_morning(tab) }
+  make_guess(tab)
+  expect tab.has_text(css("#monday .truth"), "Robin came across the key")
+
+  (story, save) = (tab.texts(css("article")), tab.stored(:local, "voyage"))
+  tab.click("Try this house with a cat")
+  expect tab.has_text(css("dialog"), "Live this week again, with a cat?")
+  tab.click("Keep the story")
+  expect tab.texts(css("article")) == story and tab.stored(:local, "voyage") == save
+
+  tab.click("Try this house with a cat")
+  tab.click("Start again")
+  expect_monday_with_cat(tab)
+  tab.reload()
+  expect_monday_with_cat(tab)
+  expect_monday_with_cat(open_tab("/"))
+}
+
+test "living a week again keeps its cat" {
+  tab = open_with_cat(2, moves: idle_days(7))
+  make_guess(tab)
+  expect shows_cat(tab) and not tab.is_visible("Try this house with a cat")
+  tab.click("Live this week again")
+  tab.click("Start again")
+  expect_monday_with_cat(tab)
+}
+
+fn expect_monday_with_cat(tab: BrowserTab) {
+  expect_monday_at(tab, "2")
+  expect shows_cat(tab)
 }
 
 test "the divider uncovers the floor plan" {

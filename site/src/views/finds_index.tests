@@ -1,8 +1,8 @@
 import test_tabs { BrowserTab, TestColor, css, open_tab, wait }
 import ../rules/voyage { Move }
 import ../steps {
-  charge, end_day, idle_days, next_morning, open_number_2, open_second_tab, open_with_cat,
-  pick_answers, sail,
+  charge, end_day, house_button, idle_days, move_to, next_morning, open_number_2, open_second_tab,
+  open_with_cat, pick_answers, sail,
 }
 
 with test_tabs
@@ -72,9 +72,7 @@ test "a find that's picked up keeps its row, until a new week empties the index"
   expect look_up(tab) == ["{tooth} | In view at the Lone Tree"]
   end_day(tab)
   expect look_up(tab) == ["{tooth} | Picked up by Old Stripes on Monday"]
-  tab.click("No. 2: change household")
-  tab.type("House number, from 1 to 9999", "17")
-  tab.click("Move in")
+  move_to(tab, "17")
   expect look_up(tab) == []
 }
 
@@ -185,7 +183,7 @@ test "an open index follows the moves and the new week of another tab" {
   expect rows(reader) == ["{tooth} | Hidden at the Lone Tree"]
   player.click("Swallow: the Brass Tooth")
   expect rows(reader) == ["{tooth} | In my bin"]
-  player.click("No. 2: change household")
+  player.click(house_button)
   player.click("Move in")
   expect rows(reader) == [] and reader.is_visible(nothing_yet)
 }

@@ -1,12 +1,61 @@
-import test_tabs { BrowserTab, css, wait }
+import json
+import test_tabs { css, open_tab, wait }
+import ../rules/household { Household }
+import ../rules/record { Record }
 import ../steps {
-  charge, idle_days, make_guess, next_morning, open_number_2, open_second_tab, sail, today,
+  charge, damaged, expect_at_lone_tree, expect_monday_at, house_button, idle_days, make_guess,
+  move_to, next_morning, number_field, open_number_2, open_second_tab, sail, shows_cat, today,
+  warnings,
 }
 
 with test_tabs
 
-const house_button = "No. 2: change household"
-const number_field = "House number, from 1 to 9999"
+const cat_field = "With a cat, for a harder week"
+
+test "moving house needs a real number, and can be called off" {
+  tab = open_number_2(moves: [:sail(:sofa)])
+  tab.click(house_button)
+  expect tab.has_text(css("dialog"), "This replaces your week at No. 2.")
+  for wrong in ["", "0", "10000", "six"] {
+    tab.type(number_field, wrong)
+    tab.press("enter")
+    expect tab.is_disabled("Move in")
+  }
+
+  tab.click("Stay here")
+  expect charge(tab) == "Charge: 4 of 6"
+}
+
+test "the suggested household has a different story, and moving in goes there" {
+  tab = open_number_2()
+  tab.click(house_button)
+  number = tab.value(number_field).to_int() else panic("no number was suggested")
+  expect Household(number).situation != :move
+  tab.click("Move in")
+  expect tab.is_visible("No. {number}: change household")
+}
+
+test "a first visit has no cat, and the household dialog gives one or takes it away" {
+  tab = open_tab("/")
+  expect not shows_cat(tab)
+  for wants_cat in [true, false] {
+    tab.click(css(".tools button:last-child"))
+    expect tab.is_checked(cat_field) != wants_cat
+    tab.type(number_field, "2")
+    tab.click(cat_field)
+    tab.click("Move in")
+    expect shows_cat(tab) == wants_cat
+    expect tab.stored(:local, "voyage") == json.encode(Record { house: 2, has_cat: wants_cat })
+  }
+}
+
+test "moving house in the middle of a passage starts afresh" {
+  tab = open_number_2(has_motion: true)
+  tab.click("Sail to the Four Pillars")
+  move_to(tab, "2")
+  wait(3s)
+  expect charge(tab) == "Charge: 6 of 6"
+}
 
 test "pressing Enter or Space again and again on the house's number keeps the week" {
   set_time_limit(120s)
@@ -55,11 +104,6 @@ test "the keyboard alone can type a number and move in, and “Move in” takes 
   expect_monday_at(tab, suggested)
 }
 
-fn expect_monday_at(tab: BrowserTab, number: Str) {
-  expect tab.count(css("dialog")) == 0 and tab.is_visible("No. {number}: change household")
-  expect today(tab) == "Mon"
-}
-
 test "the dialog closes when another tab moves the week on, and can be opened again" {
   first = open_number_2()
   first.click(house_button)
@@ -69,9 +113,7 @@ test "the dialog closes when another tab moves the week on, and can be opened ag
   expect first.count(css("dialog")) == 0
   for tab in [first, second] { expect_at_lone_tree(tab) }
 
-  first.click(house_button)
-  first.type(number_field, "17")
-  first.click("Move in")
+  move_to(first, "17")
   for tab in [first, second] { expect_monday_at(tab, "17") }
 }
 
@@ -92,15 +134,19 @@ test "a sailing that ends in its own tab leaves the dialog open, and both its bu
   }
 }
 
-test "“How to play” stays open when another tab moves the week on" {
-  tab = open_number_2()
-  tab.click("How to play")
-  tab.store(:local, "voyage", `{"house":2,"moves":[{"sail":"plant"}]}`)
-  expect_at_lone_tree(tab)
-  expect tab.is_visible("Set sail")
+test "a passage that replaces an unreadable save leaves the household dialog open" {
+  tab = open_number_2(has_motion: true)
+  tab.store(:local, "voyage", damaged)
+  sail(tab, "Four Pillars")
+  tab.click(house_button)
+  wait(3s)
+  expect warnings(tab) == [] and tab.is_visible("Move in")
 }
 
-fn expect_at_lone_tree(tab: BrowserTab) {
-  expect tab.is_visible(house_button) and charge(tab) == "Charge: 4 of 6"
-  expect tab.texts(css(".destination[aria-current=true] .ribbon")) == ["The Lone Tree"]
+test "moving in still works after moves that couldn't be saved" {
+  tab = open_number_2()
+  tab.set_storage_full(true)
+  sail(tab, "Four Pillars")
+  move_to(tab, "17")
+  expect tab.is_visible("No. 17: change household")
 }
