@@ -265,3 +265,19 @@ test "a guess doesn't replace an unreadable save before the message has shown" {
   tab.click("Look up")
   expect warnings(tab).size == 1 and tab.stored(:local, "voyage") == damaged
 }
+
+test "a guess gives way to one that another tab has handed in, even before the news has come" {
+  tab = open_number_2(moves: idle_days(7))
+  pick_answers(tab, situation: "A quarrel", giant: "Squeak the Red")
+  other_guess = json.encode(Record {
+    house: 2,
+    moves: idle_days(7),
+    guess: Theory { situation: :move, lead: :socks },
+  })
+
+  tab.store(:local, "voyage", other_guess, is_heard: false)
+  tab.click("Look up")
+  expect tab.stored(:local, "voyage") == other_guess
+  expect tab.texts(css(".verdict"))
+    == ["You read the floor rightly. It was a move, and it was Old Stripes who wanted to go."]
+}

@@ -1,5 +1,5 @@
 import test_tabs { BrowserTab, css, role, wait }
-import ../steps { end_day, entries, next_morning, open_number_2, sail }
+import ../steps { end_day, entries, idle_days, next_morning, open_number_2, sail }
 
 with test_tabs
 
@@ -66,6 +66,23 @@ test "a full hold says so, and a bin warns before it jams" {
   end_day(tab)
   expect tab.count(css(".news"), showing: "stopped short at the Home Light") == 3
   expect tab.count(css(".bin canvas")) == 0
+}
+
+test "after trash day, the bin still warns, jams and is tipped out" {
+  tab = open_number_2(moves: idle_days(5))
+  sail(tab, "Lone Tree")
+  tab.click("Swallow: the Brass Tooth")
+  wait(1s)
+  tab.click("Swallow: the Ladder of Dawns")
+  expect tab.texts(css(".bin p")) == ["Trash day has passed. One more will jam it."]
+  sail(tab, "Shifting Dunes")
+  tab.click("Swallow: the Flat King")
+  expect tab.texts(css(".bin p")) == ["Jammed! It'll be tipped out in full view at dusk."]
+  sail(tab, "Endless Night")
+  expect tab.texts(css(".underfoot button")).first() == "Bin is full"
+  expect tab.is_disabled("Bin is full: the Rattling Purse")
+  end_day(tab)
+  expect tab.texts(css(".bin p")) == ["Trash day has passed."]
 }
 
 test "a double click doesn't also swallow the find that moves into the first one's place" {

@@ -100,6 +100,15 @@ test "a flat battery goes nowhere until morning" {
   expect today(tab) == "Tue"
 }
 
+test "with the cat aboard, the last bar of charge pays no fare" {
+  tab = open_with_cat(2)
+  for place in ["Four Pillars", "Humming Glacier"] { sail(tab, place) }
+  expect tab.count(css(".fare")) > 0
+  sail(tab, "Four Pillars")
+  expect charge(tab) == "Charge: 1 of 6" and tab.count(css(".fare")) == 0
+  expect tab.is_visible("No charge to sail farther.")
+}
+
 // Whether the chart has a find's token at a place, by the white above the find's picture.
 fn has_token(tab: BrowserTab, place: Place) -> Bool {
   center = layout.token(place, 0)
@@ -114,6 +123,48 @@ fn is_ginger(tab: BrowserTab, x: F64, y: F64) -> Bool {
 fn marks_lair(tab: BrowserTab) -> Bool { tab.has_text(css(".chart"), "The lair of") }
 
 fn speaks_of_cat(tab: BrowserTab) -> Bool { tab.has_text(css(".pages"), "Kraken") }
+
+// The colors along the middle of a token, from one side to the other.
+fn colors_of_token(tab: BrowserTab, place: Place, number: Int) -> List<TestColor> {
+  center = layout.token(place, number)
+  List.filled_by(8, i => color(tab, :survey, center.x - 13.75 + 4.0 * F64(i), center.y + 0.25))
+}
+
+test "the token of the latest push is leftmost and on top, while the index keeps its order" {
+  set_time_limit(120s)
+  tab = open_number_2(moves: [:sail(:plant)])
+  tooth = colors_of_token(tab, :plant, 0)
+  tab.click("Keep: the Brass Tooth")
+  sail(tab, "Woolen Steppe")
+  shield = colors_of_token(tab, :rug, 0)
+  expect tooth != shield
+  tab.click("Keep: the Staring Shield")
+  sail(tab, "Sleeping Fleet")
+
+  for step in ["Push into view: the Staring Shield", "Push into view: the Brass Tooth"] {
+    wait(1s)
+    tab.click(step)
+  }
+
+  expect_pair_at_fleet(tab, left: tooth, right: shield)
+  for step in ["Keep: the Staring Shield", "Push into view: the Staring Shield"] {
+    wait(1s)
+    tab.click(step)
+  }
+
+  expect_pair_at_fleet(tab, left: shield, right: tooth)
+}
+
+fn expect_pair_at_fleet(tab: BrowserTab, left: [TestColor], right: [TestColor]) {
+  // The left token is whole, and covers the edge of the right one.
+  expect colors_of_token(tab, :shoes, 1) == left
+  expect colors_of_token(tab, :shoes, 0)[3..] == right[3..]
+  tab.click("Finds")
+  expect tab.texts(css("dialog td:first-child")) == ["The Brass Tooth", "The Staring Shield"]
+  expect tab.texts(css("dialog td:last-child"))
+    == ["In view at the Sleeping Fleet", "In view at the Sleeping Fleet"]
+  tab.click("Close")
+}
 
 test "a thing that's stolen unseen stays on the chart until the robot goes back for it" {
   tab = open_with_cat(2)

@@ -5,7 +5,7 @@ import ../rules/fixtures { random_moves }
 import ../rules/index
 import ../rules/record { Record }
 import ../rules/voyage { Voyage }
-import ../steps { entries, open_number_2, open_week }
+import ../steps { entries, expect_at_lone_tree, open_number_2, open_second_tab, open_week, sail }
 import ../words/narration { locate, narrate, scent_of }
 import ../words/prose { capitalized }
 
@@ -90,4 +90,13 @@ test "a day isn't thrown away without asking" {
   tab.click("Keep exploring")
   wait(3s)
   expect tab.is_visible("Choose a place on the chart.")
+}
+
+test "the question about ending the day goes by itself when another tab sails" {
+  tab = open_number_2()
+  tab.click("End the day")
+  expect tab.is_visible("Stay in port")
+  sail(open_second_tab(), "Lone Tree")
+  expect tab.count(css("dialog")) == 0
+  expect_at_lone_tree(tab)
 }

@@ -3,8 +3,8 @@ import test_tabs { BrowserTab, css, open_tab }
 import ../rules/record { Record }
 import ../rules/voyage { Move }
 import ../steps {
-  expect_monday_at, idle_days, make_guess, next_morning, open_number_2, open_save, open_with_cat,
-  sail, shows_cat,
+  expect_monday_at, idle_days, make_guess, move_to, next_morning, open_number_2, open_save,
+  open_second_tab, open_with_cat, sail, shows_cat,
 }
 
 with test_tabs
@@ -114,6 +114,14 @@ test "living the week again asks first, and declining changes nothing" {
   expect tab.count(css("dialog")) == 0 and tab.texts(css("article")) == story
   tab.reload()
   expect tab.texts(css("article")) == story and tab.stored(:local, "voyage") == save
+}
+
+test "the question about living the week again goes by itself when another tab moves house" {
+  tab = answer("A move", "Old Stripes")
+  tab.click("Live this week again")
+  expect tab.is_visible("Start again")
+  move_to(open_second_tab(), "17")
+  expect_monday_at(tab, "17")
 }
 
 test "an old save has no cat, and its last screen offers one, after asking" {

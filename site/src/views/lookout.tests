@@ -1,5 +1,5 @@
 import test_tabs { BrowserTab, css }
-import ../steps { next_morning, open_number_2, open_with_cat, sail }
+import ../steps { idle_days, next_morning, open_number_2, open_with_cat, sail }
 import ./pixels { color }
 
 with test_tabs
@@ -27,6 +27,14 @@ test "a find leaves the picture when it's taken" {
   expect tab.name_of(css("figure")) == "The Lone Tree, with the Brass Tooth"
   tab.click("Keep: the Brass Tooth")
   expect tab.name_of(css("figure")) == "The Lone Tree, from the floor"
+}
+
+test "the caption names two giants from left to right, and the description in their usual order" {
+  tab = open_number_2(moves: idle_days(4))
+  sail(tab, "Endless Night")
+  expect tab.texts(css("figcaption i")) == ["Squeak the Red and Old Stripes"]
+  expect tab.name_of(css("figure"))
+    == "The Endless Night, with Old Stripes, Squeak the Red and the Rattling Purse"
 }
 
 test "the giants stand back to back when they bicker, and toe to toe when they don't" {

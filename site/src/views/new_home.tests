@@ -117,6 +117,20 @@ test "the dialog closes when another tab moves the week on, and can be opened ag
   for tab in [first, second] { expect_monday_at(tab, "17") }
 }
 
+test "the household dialog closes when the save turns unreadable, and then moves in over it" {
+  tab = open_number_2()
+  sail(tab, "Lone Tree")
+  tab.click(house_button)
+  tab.type(number_field, "17")
+  tab.store(:local, "voyage", "null")
+  expect tab.count(css("dialog")) == 0 and warnings(tab).size == 1
+  expect charge(tab) == "Charge: 4 of 6" and tab.stored(:local, "voyage") == "null"
+
+  move_to(tab, "17")
+  expect warnings(tab) == []
+  expect_monday_at(tab, "17")
+}
+
 test "a sailing that ends in its own tab leaves the dialog open, and both its buttons working" {
   tab = open_number_2(has_motion: true)
   sail(tab, "Lone Tree")
