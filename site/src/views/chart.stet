@@ -4,6 +4,7 @@ import ../art/layout
 import ../art/sea
 import ../art/survey { Landmark, Survey }
 import ../art/traffic { Traffic }
+import ../motion
 import ../play
 import ../rules/cat
 import ../rules/geography { Room }
@@ -18,12 +19,12 @@ pub view Chart() {
   live is_daylight = play.week.phase == :daylight
   live epicenter = if @is_daylight { play.week.journal.epicenter(play.week.day) } else { none }
   live moving = Traffic {
-    robot: play.pose,
+    robot: motion.robot_pose(play.week.robot_at),
     lair: @lair,
     is_cat_aboard: play.week.is_cat_aboard,
     epicenter: @epicenter,
     rumors: @rumors,
-    seconds: play.seconds,
+    seconds: motion.seconds,
   }
 
   <section class="chart" class.dusk={not @is_daylight} aria-label="Chart">

@@ -2,6 +2,7 @@
 import widgets/dialog
 import ../play
 import ../rules/geography { Place, full_charge }
+import ../save
 import ./cargo { Cargo, Underfoot }
 import ./chart { Chart }
 import ./finds_index { FindsButton }
@@ -14,6 +15,7 @@ pub view Expedition() {
 
   <div class="expedition" class.over={@is_over} on.mount={Window.scroll_into_view("masthead")}>
     <div class="map">
+      // The key drops a half-made guess if another tab saves a different household's week.
       if @is_over { <Reckoning key={play.house}/> } else { <Chart/> }
     </div>
     <section class="book sheet" aria-label="The robot's report">
@@ -76,7 +78,7 @@ action end_day() {
 
 // The question is about one morning, so it goes if another tab moves the week on.
 task withdraw_question {
-  restart on play.so_far
+  restart on save.shown
 
   end_day.stop()
 }

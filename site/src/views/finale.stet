@@ -3,6 +3,7 @@ import widgets/dialog
 import ../play
 import ../rules/geography { Day }
 import ../rules/theory { Theory }
+import ../save
 import ../words/retelling { Passage }
 import ./canvas { Canvas }
 import ./glossary { Glossary }
@@ -66,7 +67,7 @@ action live_again(with_cat: Bool) {
 
 // The question is about one story, so it goes if another tab saves a different week.
 task withdraw_question {
-  restart on play.so_far
+  restart on save.shown
 
   live_again.stop()
 }

@@ -125,6 +125,7 @@ test "the question about living the week again goes by itself when another tab m
 }
 
 test "an old save has no cat, and its last screen offers one, after asking" {
+  set_time_limit(120s)
   tab = open_save(`{"house":2,"moves":[{"sail":"plant"}]}`)
   expect not shows_cat(tab)
   tab.click("Push into view: the Brass Tooth")

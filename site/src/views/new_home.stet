@@ -2,18 +2,14 @@
 import widgets/dialog
 import ../play
 import ../rules/household { HouseNumber }
+import ../save
 
 pub view NewHome(on.close) {
   var house: HouseNumber? = play.suggest_house()
   var wants_cat = play.has_cat
-  var saves_at_opening = play.outside_saves
 
   // The warning is about one week, so it goes if another tab saves a different one.
-  task withdraw {
-    run while play.outside_saves != @saves_at_opening
-
-    on.close()
-  }
+  live other_tabs = save.watch(on.outside_save: on.close())
 
   fn move_in() {
     play.start_over(@house else return, @wants_cat)

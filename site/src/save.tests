@@ -1,5 +1,7 @@
 import json
 import test_tabs { BrowserTab, css, open_blank_tab, open_tab, wait }
+import ./rules/theory { Theory }
+import ./rules/voyage { Move }
 import ./steps {
   charge, damaged, entries, expect_at_lone_tree, idle_days, make_guess, next_morning, open_number_2,
   open_save, open_second_tab, pick_answers, sail, today, warnings,
@@ -40,9 +42,9 @@ test "at each stage of a first visit, a tab that's opened afresh shows the same"
 }
 
 fn expect_same_afresh(tab: BrowserTab) {
-  shown = tab.texts(css("main"))
+  page = tab.texts(css("main"))
   other = open_tab("/")
-  expect other.texts(css("main")) == shown
+  expect other.texts(css("main")) == page
   other.close()
 }
 
@@ -232,9 +234,9 @@ test "the message goes once a new week is saved, and a reload shows that week" {
   }
 
   expect warnings(tab) == []
-  shown = tab.texts(css("main"))
+  page = tab.texts(css("main"))
   tab.reload()
-  expect tab.texts(css("main")) == shown
+  expect tab.texts(css("main")) == page
 }
 
 test "the message stays if the new week can't be saved" {
