@@ -5,6 +5,7 @@ import ../rules/finds { Find }
 import ../rules/geography { Day, Place, Room }
 import ../rules/giants { Giant }
 import ../rules/journal { Journal }
+import ../rules/whereabouts { Beliefs }
 import ../words/prose { capitalized }
 import ./ink { Ink, circle }
 import ./kraken
@@ -27,12 +28,13 @@ pub data Landmark {
 pub data Survey { marks: List<Landmark>, calls: List<Place> }
 
 pub fn Survey.new(log: Journal, day: Day) -> Survey {
+  beliefs = Beliefs(log)
   marks = Place.all.filter(place => place.stands_on(day)).map(place => Landmark {
     place,
     is_charted: log.has_charted(place),
     is_lair: log.lair() == place,
     regulars: log.regulars_at(place),
-    left: log.left_at(place),
+    left: beliefs.left_at(place),
   })
 
   landfalls = log.on(day).filter(entry => entry.note is :landfall(_))

@@ -1,23 +1,24 @@
 import ./fixtures { play_all, random_moves, spot_of, week_with_cat }
+import ./geography { Place }
 import ./household { HouseNumber, Household }
 import ./voyage { Move, Voyage }
 
-fn whereabouts(week: Voyage) -> List<Whereabouts> {
+fn listed_whereabouts(week: Voyage) -> List<Whereabouts> {
   listings(week.journal).map(listing => listing.whereabouts)
 }
 
 test "a theft that isn't sensed shows only once the robot has been back" {
   var week = week_with_cat(2)
   play_all(edit week, [:sail(:plant), :handle(:push, :house_key), :dock, :sleep])
-  expect week.thefts.size == 1 and whereabouts(week) == [Whereabouts.in_view(:plant)]
+  expect week.thefts.size == 1 and listed_whereabouts(week) == [Whereabouts.in_view(:plant)]
   play_all(edit week, [:sail(:plant)])
-  expect whereabouts(week) == [Whereabouts.gone_from(:plant)]
+  expect listed_whereabouts(week) == [Whereabouts.gone_from(:plant)]
 
   // Hearing the cat at its lair says nothing of what it has there.
   play_all(edit week, [:sail(:dining_table)])
-  expect whereabouts(week) == [Whereabouts.gone_from(:plant)]
+  expect listed_whereabouts(week) == [Whereabouts.gone_from(:plant)]
   play_all(edit week, [:sail(:fridge)])
-  expect whereabouts(week) == [Whereabouts.hidden(:fridge)]
+  expect listed_whereabouts(week) == [Whereabouts.hidden(:fridge)]
 }
 
 test "a theft that's seen shows at once, and one that's only heard doesn't" {
@@ -26,7 +27,7 @@ test "a theft that's seen shows at once, and one that's only heard doesn't" {
   var week = week_with_cat(2)
   play_all(edit week, [:sail(:plant), :handle(:keep, :house_key), :sail(place)])
   play_all(edit week, [:handle(:push, :house_key), :dock])
-  expect week.thefts.size == 1 and whereabouts(week) == [known]
+  expect week.thefts.size == 1 and listed_whereabouts(week) == [known]
 }
 
 test "after each move, the index is a plain model's" (
@@ -78,8 +79,8 @@ fn compare_with_model(number: HouseNumber, seed: Int, has_cat: Bool) -> List<Whe
     }
 
     expect listings(week.journal).map(listing => listing.sighting.find) == met
-    expect whereabouts(week) == met.map(find => beliefs.get(find) else truth(week, find))
-    seen.append(whereabouts(week))
+    expect listed_whereabouts(week) == met.map(find => beliefs.get(find) else truth(week, find))
+    seen.append(listed_whereabouts(week))
   }
 
   seen

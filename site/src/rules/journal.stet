@@ -70,26 +70,6 @@ pub fn Journal.sighting_of(self, find: Find) -> Sighting? {
   none
 }
 
-// The finds that the robot left at a place, and has had no news of since.
-pub fn Journal.left_at(self, place: Place) -> List<Find> {
-  var left = List<Find>()
-  for entry in @entries {
-    if entry.note is :did(_, find)
-        | :halt(_, find, _, _)
-        | :robbed(find)
-        | :gone(find)
-        | :turned_up(find) {
-      left.retain(other => other != find)
-    }
-
-    if entry.robot_at != place { continue }
-    if entry.note is :spotted(sighting) { left.push(sighting.find) }
-    if entry.note is :did(:push, find) | :turned_up(find) { left.push(find) }
-  }
-
-  left
-}
-
 // Where the cat lives, once the robot has heard or seen it there.
 pub fn Journal.lair(self) -> Place? {
   @entries.first_where(entry => entry.note is :purr | :boarded)?.source.place

@@ -11,6 +11,7 @@ import ./laws
 import ./senses { Sense, Source }
 import ./story { Role, Scene }
 import ./testimony
+import ./whereabouts { Beliefs }
 
 pub const trash_day = Day.friday
 
@@ -281,7 +282,7 @@ fn Voyage.check_chart(edit self) {
   claim testimony.adds_only_news(old self, :sail(@robot_at), self)
 
   lair = @home.lair else return
-  charted = @journal.left_at(@robot_at)
+  charted = Beliefs(@journal).left_at(@robot_at)
   for item in copy @floor.items {
     invariant testimony.adds_only_news(old self, :sail(@robot_at), self)
 

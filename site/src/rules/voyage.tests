@@ -1,6 +1,5 @@
-import ./fixtures { idle_to_the_end, idle_until, play_all, random_week, spot_of, tidy_voyage }
+import ./fixtures { idle_to_the_end, idle_until, play_all, spot_of, tidy_voyage }
 import ./floor { Discovery, Spot }
-import ./household { HouseNumber }
 
 test "the charge runs out, the way home is free, and a night restores it" {
   var week = tidy_voyage(:move)
@@ -76,15 +75,4 @@ test "someone who's only there for the day's scene leaves tracks, but no worn pa
   expect week.journal.regulars_at(:sofa).is_empty()
   expect week.journal.regulars_at(:plant) == [Giant.slippers]
   expect week.journal.regulars_at(:rug).is_empty()
-}
-
-test "the journal knows where the robot left things" (number: HouseNumber, seed: u8) {
-  week = random_week(number, seed)
-  for item in week.floor.items {
-    find = item.thread.find
-    was_spotted = week.journal.sighting_of(find) is not none
-    for place in Place.all {
-      expect week.journal.left_at(place).has(find) == (was_spotted and item.spot.is_at(place))
-    }
-  }
 }

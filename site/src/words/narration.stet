@@ -5,9 +5,9 @@ import ../rules/finds { Find }
 import ../rules/floor { Deed, Emptying }
 import ../rules/geography { Place }
 import ../rules/giants { Cast, Giant }
-import ../rules/index { Whereabouts }
 import ../rules/journal { Entry, Sighting }
 import ../rules/names
+import ../rules/whereabouts { Whereabouts }
 import ./lore
 import ./prose { listed, with_names }
 
