@@ -79,90 +79,26 @@ pub fn Voyage.new(home: Household) -> Voyage {
 
 // Returns false, and changes nothing, if the move isn't allowed.
 pub fn Voyage.play(edit self, move: Move) -> Bool {
-  claim never uses Journal.offer except [Voyage.write]
+  // A move is accepted exactly when the game allows it.
   claim result == laws.is_allowed(old self, move)
   claim if result { laws.takes_effect(old self, move, self) } else { identical(self, old self) }
 
-  // The journal tells only of what this move brought about, by whatever way an entry got in.
+  // The journal tells only of what this move brought about, by whatever way an entry got in, and it
+  // misses nothing that happens to a lost thing.
+  claim never uses Journal.offer except [Voyage.write]
   claim testimony.adds_only_news(old self, move, self)
-
-  // And it misses nothing that happens to a lost thing.
   claim if result { testimony.misses_nothing(old self, move, self) }
 
-  // The people and their things stay the same. Only where a thing lies can change.
-  claim identical(@home, old @home) and @floor.items.size == old @floor.items.size
-  claim every i, was in old @floor.items {
-    identical(@floor.items[i], Item { ..was, spot: @floor.items[i].spot })
-  }
+  // A lost thing moves only for a cause: its fall, the robot's own deed, or a dusk.
+  claim laws.changes_only_where_things_lie(old self, self)
+  claim laws.explains_each_change(old self, move, self)
+  claim laws.drops_each_on_its_morning(old self, self)
+  claim laws.brings_nothing_back(old self, self)
 
-  // Nothing moves without a cause: its fall, the robot's own deed, or a dusk.
-  claim every i, was in old @floor.items {
-    @floor.items[i].spot == was.spot or laws.explains(old self, move, was, @floor.items[i].spot)
-  }
-
-  // The cat moves at most one thing, at dusk. It's one that the robot pushed today, and it goes to
-  // the lair.
-  claim laws.steals_at_most_one(old @floor, @floor)
-  claim if result { laws.counts_pushes(old self, move, self) }
-  claim every i, was in old @floor.items {
-    if laws.is_stolen(was.spot, @floor.items[i].spot) {
-      move == :dock
-        and (old @pushed).has(was.thread.find)
-        and @home.lair is some(lair)
-        and @floor.items[i].spot == :hidden(lair)
-    }
-  }
-
-  // It steals whenever it can, and takes what was pushed last.
-  claim if result { laws.records_theft(old self, move, self) }
-
-  // What's swallowed stays in the bin, whatever the move, until the whole bin is emptied.
-  claim every i, was in old @floor.items {
-    if was.spot == :in_bin {
-      spot = @floor.items[i].spot
-      if result and move == :dock and laws.is_jammed(old self) {
-        spot is :found(discovery) and discovery.place == :dock
-      } else if result and move == :dock and @day == :friday {
-        spot == :thrown_out
-      } else {
-        spot == :in_bin
-      }
-    }
-  }
-
-  // Someone finds a thing only at a place that they pass, and only if it lay in view there or a
-  // jammed bin has just been tipped out there.
-  claim every i, was in old @floor.items {
-    if @floor.items[i].spot is :found(discovery) and was.spot != :found(discovery) {
-      @home.passes(discovery.finder, discovery.place, @scene)
-        and (was.spot == :in_view(discovery.place)
-          or (was.spot == :in_bin
-            and discovery.place == :dock
-            and (old @floor).count(:in_bin) == 3))
-    }
-  }
-
-  // Nobody overlooks a thing that lies in view where they pass, unless the cat gets there first.
-  claim every i, was in old @floor.items {
-    if result and move == :dock and was.spot is :in_view(place) {
-      spot = @floor.items[i].spot
-      every role: Role {
-        if @home.passes(role, place, @scene) { spot is :found(_) or laws.is_stolen(was.spot, spot) }
-      }
-    }
-  }
-
-  // Each thing falls on its own morning.
-  claim every i, was in old @floor.items {
-    if @day != old @day and was.spot == :not_yet_lost and was.thread.lost_on == @day {
-      @floor.items[i].spot == laws.landing(was)
-    }
-  }
-
-  // Nothing comes back from the trash, and nobody finds the same thing twice.
-  claim every i, was in old @floor.items {
-    if was.spot is :thrown_out | :found(_) { @floor.items[i].spot == was.spot }
-  }
+  // People react to a lost thing only when it lies where they would see it, and then they always
+  // do.
+  claim laws.finds_only_what_is_seen(old self, self)
+  claim if result and move == :dock { laws.overlooks_nothing(old self, self) }
 
   // How close the two people were on each morning so far is settled, and so is that day's scene.
   claim every days in 0..=Int(old @day) {
@@ -170,6 +106,16 @@ pub fn Voyage.play(edit self, move: Move) -> Bool {
   } by {
     laws.only_discoveries_count(old @floor, @floor, days)
   }
+
+  // Everything swallowed stays in the bin until it's emptied.
+  claim laws.keeps_bin_until_emptied(old self, result and move == :dock, self)
+
+  // The cat moves at most one thing a day, only one that the robot pushed that day, and only to its
+  // lair. It steals whenever it can, and takes what was pushed last.
+  claim laws.steals_at_most_one(old @floor, @floor)
+  claim laws.steals_only_what_was_pushed(old self, move, self)
+  claim if result { laws.counts_pushes(old self, move, self) }
+  claim if result { laws.records_theft(old self, move, self) }
 
   match move {
     :sail(place) if @can_sail_to(place) => @sail(place)
