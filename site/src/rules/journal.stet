@@ -42,7 +42,7 @@ pub fn Journal.offer(edit self, entry: Entry) {
   if can_sense(entry.robot_at, entry.source) { @entries.push(entry) }
 }
 
-// This is for something that goes on all day, and is only worth writing down once.
+// Whether the entry's day already has this note from this source, wherever the robot was then.
 pub fn Journal.has_told(self, entry: Entry) -> Bool {
   @on(entry.day).any(other => other.source == entry.source and other.note == entry.note)
 }

@@ -106,36 +106,13 @@ pub spec fn adds_only_news(before: Voyage, move: Move, after: Voyage) -> Bool {
   }
 }
 
-pub spec fn adds_only_signs(before: Voyage, after: Voyage) -> Bool {
-  entries = after.journal.entries
-  every i in before.journal.entries.size..entries.size {
-    entries[i].note is :sign(_) and is_true(after, entries[i])
-  }
-}
-
-pub spec fn adds_only_thefts(before: Voyage, after: Voyage) -> Bool {
-  entries = after.journal.entries
-  every i in before.journal.entries.size..entries.size {
-    entries[i].note is :robbed(_) | :scuffle and is_true(after, entries[i])
-  }
-}
-
-pub spec fn adds_only_treads(before: Voyage, after: Voyage) -> Bool {
-  entries = after.journal.entries
-  every i in before.journal.entries.size..entries.size {
-    entries[i].note is :halt(_, _, _, _) | :quiet_dusk and is_true(after, entries[i])
-  }
-}
-
 // Whether the journal has each fall, find, deed, theft in the hall, emptying and discovery that an
 // allowed move brings.
 pub spec fn misses_nothing(before: Voyage, move: Move, after: Voyage) -> Bool {
   entries = after.journal.entries
   start = before.journal.entries.size
   match move {
-    :sail(_) => every item in after.floor.items {
-      if lies_here(after, item) { has_met(after.journal, item.thread.find) }
-    }
+    :sail(_) => has_each_find(after)
     :handle(deed, find) => any i in start..entries.size { entries[i].note == :did(deed, find) }
     :dock => (if laws.is_jammed(before) or before.day == :friday {
       any i in start..entries.size { entries[i].note is :emptied(_, _) }
@@ -143,6 +120,12 @@ pub spec fn misses_nothing(before: Voyage, move: Move, after: Voyage) -> Bool {
       and has_hall_theft(before, after)
       and has_each_halt(after)
     :sleep => after.phase == :over or has_each_fall(after)
+  }
+}
+
+pub spec fn has_each_find(week: Voyage) -> Bool {
+  every item in week.floor.items {
+    if lies_here(week, item) { has_met(week.journal, item.thread.find) }
   }
 }
 
@@ -210,4 +193,27 @@ spec fn sighting_of(week: Voyage, item: Item) -> Sighting {
   thread = item.thread
   smells_of = giant_of(week, thread.owner)
   Sighting { find: thread.find, look: thread.look, nature: thread.nature, smells_of }
+}
+
+// ## Steps toward `adds_only_news`
+
+// What one part of a move writes about.
+pub type Topic = scene | finds | theft | treads
+
+// Whether all that's been added is true, and on this topic. A part of a move can say that without
+// knowing which move it's in.
+pub spec fn adds_only(topic: Topic, before: Voyage, after: Voyage) -> Bool {
+  entries = after.journal.entries
+  every i in before.journal.entries.size..entries.size {
+    is_about(topic, entries[i].note) and is_true(after, entries[i])
+  }
+}
+
+spec fn is_about(topic: Topic, note: Note) -> Bool {
+  match topic {
+    :scene => note is :sign(_)
+    :finds => note is :spotted(_) | :gone(_) | :turned_up(_)
+    :theft => note is :robbed(_) | :scuffle
+    :treads => note is :halt(_, _, _, _) | :quiet_dusk
+  }
 }

@@ -1,4 +1,5 @@
-// A week in one household, played a move at a time.
+// A week in one household, played a move at a time. The game's rules are the claims in the first
+// half of this file, and most of them are on `Voyage.play`.
 import json { Json }
 import ./cat { Theft }
 import ./finds { Find }
@@ -169,8 +170,22 @@ pub fn Voyage.scene_on(self, day: Day) -> Scene {
   @home.situation.story().scene(day, @floor.warmth_after(Int(day)))
 }
 
+// The only way into the journal, so whoever adds a kind of entry has to prove that it's true.
+fn Voyage.write(edit self, entry: Entry) {
+  proved require testimony.is_true(self, entry)
+  claim identical(self, old self) or @journal.entries == old @journal.entries + [entry]
+
+  @journal.offer(entry)
+}
+
+// ## The parts of a move
+// No claim, invariant or `proved require` from here on is a rule of the game. Each is a step in the
+// proofs of the rules above. The prover would get lost in a whole move at once, so each part tells
+// its caller what it has done, sometimes in the same words as the rule that this leads to.
+
 fn Voyage.wake(edit self) {
   proved require @robot_at == :dock and not @is_cat_aboard
+  claim testimony.has_each_fall(self)
   claim @floor.items.size == old @floor.items.size
   claim every i, was in old @floor.items {
     is_due = was.spot == :not_yet_lost and was.thread.lost_on == @day
@@ -219,18 +234,17 @@ fn Voyage.listen_for_cat(edit self) {
   proved require not @is_cat_aboard or @home.lair == @robot_at
 
   lair = @home.lair else return
-  entry = @entry(Source { sense: :hearing, place: lair }, :purr)
-  if not @journal.has_told(entry) { @write(entry) }
+  @notice_once_a_day(Source { sense: :hearing, place: lair }, :purr)
 }
 
 // Only a cat can move a thing without the robot's knowing.
 fn Voyage.check_chart(edit self) {
-  claim testimony.adds_only_news(old self, :sail(@robot_at), self)
+  claim testimony.adds_only(:finds, old self, self)
 
   lair = @home.lair else return
   charted = Beliefs(@journal).left_at(@robot_at)
   for item in copy @floor.items {
-    invariant testimony.adds_only_news(old self, :sail(@robot_at), self)
+    invariant testimony.adds_only(:finds, old self, self)
 
     (find, is_here) = (item.thread.find, item.spot.is_at(@robot_at))
     if charted.has(find) {
@@ -242,13 +256,13 @@ fn Voyage.check_chart(edit self) {
 }
 
 fn Voyage.look_for_finds(edit self) {
-  claim testimony.adds_only_news(old self, :sail(@robot_at), self)
-  claim testimony.misses_nothing(old self, :sail(@robot_at), self)
+  claim testimony.adds_only(:finds, old self, self)
+  claim testimony.has_each_find(self)
 
   underfoot = @floor.items.filter(item => item.spot.is_at(@robot_at))
   for i, item in underfoot {
     invariant every done in underfoot[..i] { testimony.has_met(@journal, done.thread.find) }
-    invariant testimony.adds_only_news(old self, :sail(@robot_at), self)
+    invariant testimony.adds_only(:finds, old self, self)
 
     if @journal.sighting_of(item.thread.find) is none { @examine(item) }
   }
@@ -295,6 +309,8 @@ fn Voyage.end_day(edit self) {
 
 fn Voyage.let_cat_steal(edit self) {
   proved require @robot_at == :dock
+
+  // The rest of the dusk finds everything as it was, apart from what's stolen.
   claim identical(self, Voyage { ..old self, floor: @floor, thefts: @thefts, journal: @journal })
   claim @floor.items.size == old @floor.items.size
   claim every i, was in old @floor.items {
@@ -305,10 +321,13 @@ fn Voyage.let_cat_steal(edit self) {
   }
 
   claim @floor.finds_in(:in_bin) == (old @floor).finds_in(:in_bin)
+
+  // The cat's rules are repeated here because this is where they're proved. `end_day` and `play`
+  // have only to show that the rest of the dusk doesn't undo them.
   claim laws.steals_at_most_one(old @floor, @floor)
   claim laws.records_theft(old self, :dock, self)
   claim testimony.has_hall_theft(old self, self)
-  claim testimony.adds_only_thefts(old self, self)
+  claim testimony.adds_only(:theft, old self, self)
 
   lair = @home.lair else return
   theft = @floor.let_cat_steal(@pushed, lair, @day, @scene) else return
@@ -322,14 +341,14 @@ fn Voyage.let_cat_steal(edit self) {
 
 fn Voyage.feel_for_discoveries(edit self) {
   proved require @phase == :dusk
-  claim testimony.adds_only_treads(old self, self)
+  claim testimony.adds_only(:treads, old self, self)
   claim testimony.has_each_halt(self)
 
   halts = @floor.items.filter_map(item => @halt_over(item))
   if halts.is_empty() { @notice(:tremor, :dock, :quiet_dusk) }
   for i, halt in halts {
     invariant every done in halts[..i] { @journal.entries.has(done) }
-    invariant testimony.adds_only_treads(old self, self)
+    invariant testimony.adds_only(:treads, old self, self)
     invariant every find: Find {
       testimony.has_met(@journal, find) == testimony.has_met(old @journal, find)
     }
@@ -372,13 +391,12 @@ fn Voyage.sleep(edit self) {
 }
 
 fn Voyage.take_in_scene(edit self) {
-  claim testimony.adds_only_signs(old self, self)
+  claim testimony.adds_only(:scene, old self, self)
 
   for sign in copy @scene.signs {
-    invariant testimony.adds_only_signs(old self, self)
+    invariant testimony.adds_only(:scene, old self, self)
 
-    entry = @entry(@scene.source_of(sign), :sign(sign.text))
-    if not @journal.has_told(entry) { @write(entry) }
+    @notice_once_a_day(@scene.source_of(sign), :sign(sign.text))
   }
 }
 
@@ -388,12 +406,12 @@ fn Voyage.notice(edit self, sense: Sense, place: Place, note: Note) {
   @write(@entry(Source { sense, place }, note))
 }
 
-// The only way into the journal, so whoever adds a kind of entry has to prove that it's true.
-fn Voyage.write(edit self, entry: Entry) {
-  proved require testimony.is_true(self, entry)
-  claim identical(self, old self) or @journal.entries == old @journal.entries + [entry]
+// This is for something that goes on all day, and is only worth writing down once.
+fn Voyage.notice_once_a_day(edit self, source: Source, note: Note) {
+  proved require testimony.is_happening(self, source, note)
 
-  @journal.offer(entry)
+  entry = @entry(source, note)
+  if not @journal.has_told(entry) { @write(entry) }
 }
 
 fn Voyage.entry(self, source: Source, note: Note) -> Entry {
