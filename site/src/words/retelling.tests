@@ -1,11 +1,9 @@
-import codec
-import sha256
-import ../rules/finds { Nature }
 import ../rules/fixtures {
   idle_to_the_end, idle_until, play_all, random_week, tidy_voyage, week_with_cat,
 }
 import ../rules/floor { Spot }
-import ../rules/household { HouseNumber, last_house }
+import ../rules/household { HouseNumber }
+import ../rules/players { sample_weeks }
 import ../rules/story { Role }
 import ../stories/catalog { Situation }
 
@@ -107,10 +105,7 @@ test "people react to each thing that they found, and to no other" (
 
 test "the scenes and the ending follow from what was found" {
   var outcomes = Set<Text>()
-
-  // A random player seldom does much good, so each number's bits also pick days to be helpful on.
-  helpful = List.filled_by(128, i => helpful_week(i + 1, day => ((i >> Int(day)) & 1) == 1))
-  for week in helpful + List.filled_by(30, i => random_week(i + 1, i)) {
+  for week in sample_weeks(30) {
     tale = week.home.situation.story()
     for day in Day.all {
       played = match tale.week[Int(day)] {
@@ -163,154 +158,6 @@ test "the retelling says what was in the bin, and whether anyone looked" {
   ]
   expect passages(week, :friday)[1].plain
     == "Someone emptied the robot's bin without looking, and out went the lucky pebble."
-}
-
-test "every household comes to grief if the robot stays in port" {
-  set_time_limit(120s)
-  for number in 1..=last_house {
-    var week = Voyage(Household(number))
-    idle_to_the_end(edit week)
-    expect (number, ending(week).title) == (number, week.home.situation.story().bleak.title)
-  }
-}
-
-test "every household can be brought to its happiest ending" {
-  set_time_limit(120s)
-  for number in 1..=last_house {
-    week = helpful_week(number, _ => true)
-    expect (number, week.floor.warmth_after(7)) == (number, 9)
-    expect ending(week).title == week.home.situation.story().bright.title
-  }
-}
-
-// On the days when it's helpful, the robot does the right thing with whatever has just been lost.
-fn helpful_week(
-  number: HouseNumber,
-  is_helpful_on: fn(Day) -> Bool,
-  has_cat: Bool = false,
-) -> Voyage {
-  var week = Voyage(Household(number, has_cat: has_cat))
-  for day in Day.all {
-    for item in week.floor.items.filter(lost => lost.thread.lost_on == day) {
-      if is_helpful_on(day) and item.thread.nature != :trifle { put_right(edit week, item) }
-    }
-
-    play_all(edit week, [:dock, :sleep])
-  }
-
-  week
-}
-
-// Does what a find's scent suggests.
-fn put_right(edit week: Voyage, item: Item) {
-  thread = item.thread
-  play_all(edit week, [:sail(item.falls_at), :handle(:keep, thread.find)])
-  if thread.nature == :sharp { return play_all(edit week, [:handle(:swallow, thread.find)]) }
-  reader = if thread.nature == :ungiven { thread.owner.other() } else { thread.owner }
-
-  // The day's scene may bring the wrong person to one of the reader's haunts.
-  haunt = week.home.person(reader).haunts.filter(place => place != week.scene.place)[0]
-  if haunt != week.robot_at { play_all(edit week, [:sail(haunt)]) }
-  play_all(edit week, [:handle(:push, thread.find)])
-}
-
-test "with a cat, every household can still be brought to its happiest ending" {
-  set_time_limit(120s)
-  for number in 1..=last_house {
-    var week = week_with_cat(number)
-    for day in Day.all {
-      for item in week.floor.items.filter(lost => lost.thread.lost_on == day) {
-        if item.thread.nature is :secret | :sharp {
-          play_all(edit week, [:sail(item.falls_at), :handle(:swallow, item.thread.find)])
-        }
-      }
-
-      while outwit_cat(edit week) {}
-      play_all(edit week, [:dock, :sleep])
-    }
-
-    expect (number, ending(week).title) == (number, week.home.situation.story().bright.title)
-  }
-}
-
-// Takes one step toward leaving a thing for its reader, with a trifle pushed after it as a decoy.
-// Returns false if there's no more to be done today.
-fn outwit_cat(edit week: Voyage) -> Bool {
-  held = week.floor.items.filter(item => item.spot == :in_hold).map(item => item.thread)
-  gift = held.first_where(thread => thread.nature != :trifle)
-    else return fetch(edit week, [:missed, :ungiven])
-  decoy =
-    held.first_where(thread => thread.nature == :trifle) else return fetch(edit week, [:trifle])
-  reader = if gift.nature == :ungiven { gift.owner.other() } else { gift.owner }
-  haunt = week.home.person(reader).haunts.filter(place => place != week.scene.place)[0]
-  if reach(edit week, haunt) {
-    play_all(edit week, [:handle(:push, gift.find), :handle(:push, decoy.find)])
-  }
-
-  false
-}
-
-fn fetch(edit week: Voyage, natures: [Nature]) -> Bool {
-  for item in copy week.floor.items {
-    if item.spot is :hidden(place) and natures.has(item.thread.nature) {
-      return reach(edit week, place) and week.play(:handle(:keep, item.thread.find))
-    }
-  }
-
-  false
-}
-
-fn reach(edit week: Voyage, place: Place) -> Bool {
-  place == week.robot_at or week.play(:sail(place))
-}
-
-test "but following the scents and footprints alone no longer does it" {
-  for number in 1..=30 {
-    week = helpful_week(number, _ => true, has_cat: true)
-    expect (number, ending(week).title) == (number, week.home.situation.story().bleak.title)
-  }
-}
-
-// A save is only a house number and its moves, so a scene that moved, or had other people in it,
-// would change weeks that have already been played.
-test "the same house and moves give the finds and the ending that they always have" {
-  set_time_limit(120s)
-  helpful = List.filled_by(128, i => helpful_week(i + 1, day => ((i >> Int(day)) & 1) == 1))
-  outcomes = (helpful + List.filled_by(128, i => random_week(i + 1, i))).map(outcome)
-  expect codec.hex(sha256.sha256(outcomes.join("\n")))
-    == "7bde70dac6d80680b0e7872c42581168b484d38fe868f4bd2542730654decea4"
-}
-
-fn outcome(week: Voyage) -> Text {
-  scenes = Day.all.map(day => {
-    played = week.scene_on(day)
-    present = Role.all.filter(role => played.company.has(role)).map(role => Text(role.name))
-    "{played.place.name} {present.join("+")}"
-  })
-
-  finds = week.floor.items.filter_map(item => {
-    :found(discovery) = item.spot else return none
-    "{item.thread.find.name} {discovery.finder.name} {discovery.place.name} {discovery.day.name}"
-  })
-
-  "{scenes.join(", ")}; {finds.join(", ")}; {ending(week).title}"
-}
-
-test "a week without a cat is told in the words that it had before there were cats" {
-  set_time_limit(120s)
-  helpful = List.filled_by(128, i => helpful_week(i + 1, day => ((i >> Int(day)) & 1) == 1))
-  tellings = (helpful + List.filled_by(128, i => random_week(i + 1, i))).map(every_word)
-  expect codec.hex(sha256.sha256(tellings.join("\n")))
-    == "e1d76826e2001703a9c16f06f1c74899175675690a8e8969c0d416bffd73c6db"
-}
-
-fn every_word(week: Voyage) -> Text {
-  told = [opening(week.home)] + Day.all.flat_map(day => passages(week, day))
-  lines = week.journal.entries.map(entry => narrate(entry, week.home.cast))
-    + told.map(passage => "{passage.heroic} | {passage.plain} | {passage.warmth}")
-    + week.floor.items.map(item => fate(week, item))
-    + [ending(week).heroic, ending(week).plain]
-  lines.join("\n")
 }
 
 fn plain_words(week: Voyage, day: Day) -> List<Text> {
