@@ -6,7 +6,7 @@ import { idleDays, runTests, sail } from "./support/browser.mjs";
 const themes = ["light", "dark"];
 
 await runTests({
-  async "at the Lone Tree, the charge, the day and each giant's footprints can be seen"(tab) {
+  async "in a contrast theme, the charge, the day and the footprints at the Lone Tree can be seen"(tab) {
     for (const contrast of themes) {
       await tab.open({ house: 2 }, { contrast });
       await tab.click("#to-plant");
@@ -19,7 +19,7 @@ await runTests({
     }
   },
 
-  async "so can every charge and every day"(tab) {
+  async "in a contrast theme, every charge and every day can be seen"(tab) {
     const sailings = Array(3).fill([sail("shoes"), sail("doormat")]).flat();
     for (const contrast of themes) {
       for (let count = 0; count <= 6; count++) {
@@ -30,7 +30,7 @@ await runTests({
     }
   },
 
-  async "each of the four giants has footprints of their own, wherever they walk"(tab) {
+  async "in a contrast theme, each of the four giants has footprints of their own, wherever they walk"(tab) {
     for (const contrast of themes) {
       const legend = new Map();
       for (const house of [1, 3]) {
@@ -48,7 +48,7 @@ await runTests({
     }
   },
 
-  async "whichever answers are picked stand out, and can be read"(tab) {
+  async "in a contrast theme, whichever answers are picked stand out, and can be read"(tab) {
     for (const contrast of themes) {
       await tab.open({ house: 2, moves: idleDays(7) }, { contrast });
       for (const [question, count] of [["What was going on", 3], ["Which giant", 2]]) {
@@ -62,7 +62,7 @@ await runTests({
     }
   },
 
-  async "no mark that's only a shape vanishes"(tab) {
+  async "in a contrast theme, no mark that's only a shape vanishes"(tab) {
     for (const contrast of themes) {
       await tab.open({ house: 2 }, { contrast });
       const [{ fill: page }, ...shapes] = await looksOf(tab, "h1, main span:empty");

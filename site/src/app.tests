@@ -68,7 +68,7 @@ test "nothing breaks under random clicks" {
   open_number_2().run_random_steps(60)
 }
 
-test "nor does it with a cat" {
+test "with a cat, nothing breaks under random clicks" {
   set_time_limit(120s)
   open_with_cat(2, moves: [:sail(:fridge)]).run_random_steps(60)
 }

@@ -71,7 +71,7 @@ test "agreeing to end Monday doesn't end the Tuesday that another tab has reache
 }
 
 // All that a player can leave half done to a week.
-type Errand = passage | question | guess | replay | adoption
+type Errand = sailing | question | guess | replay | adoption
 
 test "nothing that's begun in one week is finished in the week that another tab has saved" {
   set_time_limit(120s)
@@ -87,17 +87,17 @@ test "nothing that's begun in one week is finished in the week that another tab 
   expect_kept_despite(errand, json.encode(newer))
 }
 
-// A guess is handed in with the message in plain sight, so that counts as a first move.
-test "nor does it replace a save that has become unreadable since" {
+// A guess is handed in with the warning in plain sight, so that counts as a first move.
+test "no sailing or question that's half done replaces a save that has become unreadable since" {
   set_time_limit(120s)
   expect_kept_despite(each(Errand.all.filter(errand => errand != :guess)), damaged)
 }
 
 fn expect_kept_despite(errand: Errand, newer_save: Str) {
   moves = idle_days(if errand is :guess | :replay | :adoption { 7 } else { 0 })
-  tab = open_number_2(moves: moves, has_motion: errand == :passage)
+  tab = open_number_2(moves: moves, has_motion: errand == :sailing)
   match errand {
-    :passage => sail(tab, "Four Pillars")
+    :sailing => sail(tab, "Four Pillars")
     :question => tab.click("End the day")
     :guess => pick_answers(tab)
     :replay => {
@@ -223,7 +223,7 @@ test "a damaged save gives a new week and says so, and isn't written over just b
   ]
 }
 
-test "the message goes once a new week is saved, and a reload shows that week" {
+test "the warning of a damaged save goes once a new week is saved, and a reload shows that week" {
   tab = open_save(damaged)
   expect warnings(tab).size == 1
   if each(true, false) {
@@ -239,21 +239,21 @@ test "the message goes once a new week is saved, and a reload shows that week" {
   expect tab.texts(css("main")) == page
 }
 
-test "the message stays if the new week can't be saved" {
+test "the warning of a damaged save stays if the new week can't be saved" {
   tab = open_save(damaged)
   tab.set_storage_full(true)
   sail(tab, "Four Pillars")
   expect warnings(tab).size == 1 and tab.stored(:local, "voyage") == damaged
 }
 
-test "a first visit has no message about the save" {
+test "a first visit has no warning of a damaged save" {
   tab = open_tab("/")
   expect warnings(tab) == []
   tab.reload()
   expect warnings(tab) == []
 }
 
-test "a passage that began before the message doesn't replace the save that it warns of" {
+test "a sailing that began before the warning of a damaged save doesn't replace that save" {
   tab = open_number_2(has_motion: true)
   sail(tab, "Four Pillars")
   tab.store(:local, "voyage", damaged)
@@ -261,7 +261,7 @@ test "a passage that began before the message doesn't replace the save that it w
   expect warnings(tab).size == 1 and tab.stored(:local, "voyage") == damaged
 }
 
-test "a guess doesn't replace an unreadable save before the message has shown" {
+test "a guess doesn't replace a damaged save before the warning has shown" {
   tab = open_screen(:reckoning)
   tab.store(:local, "voyage", damaged, is_heard: false)
   tab.click("Look up")

@@ -25,7 +25,7 @@ test "the cat takes the thing that was pushed last, so anything can be a decoy" 
   expect spot_of(week, :button) == found_by(:lead, :rug, :monday)
 }
 
-test "it passes over what lies at the day's scene" {
+test "the cat passes over what lies at the day's scene" {
   var week = week_with_cat(2)
   play_all(edit week, [Move.sail(:plant), :handle(:keep, :house_key)] + push_button)
   play_all(edit week, [:sail(:sofa), :handle(:push, :house_key), :dock])
@@ -33,7 +33,7 @@ test "it passes over what lies at the day's scene" {
   expect spot_of(week, :house_key) == found_by(:partner, :sofa, :monday)
 }
 
-test "it passes over what has been picked up again, and counts a second push as the later" {
+test "the cat passes over what has been picked up again, and counts a second push as the later" {
   var week = week_with_cat(2)
   play_all(edit week, push_key + push_button + [Move.handle(:keep, :button), :dock])
   expect week.thefts == [Theft { day: :monday, find: :house_key, from: :plant, lair: :fridge }]
@@ -44,7 +44,7 @@ test "it passes over what has been picked up again, and counts a second push as 
   expect week.thefts == [Theft { day: :monday, find: :house_key, from: :bed, lair: :fridge }]
 }
 
-test "it has no interest in what was pushed yesterday" {
+test "the cat has no interest in what was pushed yesterday" {
   var week = week_with_cat(2)
   play_all(edit week, [:sail(:plant), :handle(:keep, :house_key), :sail(:rug)])
   play_all(edit week, [:handle(:keep, :button), :sail(:shoes), :handle(:push, :house_key)])
@@ -54,7 +54,7 @@ test "it has no interest in what was pushed yesterday" {
   expect spot_of(week, :house_key) == Spot.in_view(:shoes)
 }
 
-test "it steals before a jammed bin is tipped out, and takes nothing of that" {
+test "the cat steals before a jammed bin is tipped out, and takes nothing of that" {
   var week = week_with_cat(2)
   play_all(edit week, [:sail(:plant), :handle(:swallow, :house_key)])
   play_all(edit week, [:sail(:rug), :handle(:swallow, :button), :dock, :sleep])
@@ -84,7 +84,7 @@ test "a cat that has had a ride still steals" {
   expect spot_of(week, :house_key) == Spot.hidden(:fridge)
 }
 
-test "it leaves what's pushed at its lair, for a scene to bring someone to" {
+test "the cat leaves what's pushed at its lair, for a scene to bring someone to" {
   var week = week_with_cat(2)
   play_all(edit week, push_key + [Move.dock, :sleep, :sail(:fridge), :handle(:push, :house_key)])
   idle_to_the_end(edit week)

@@ -7,7 +7,7 @@ fn listed_whereabouts(week: Voyage) -> List<Whereabouts> {
   listings(week.journal).map(listing => listing.whereabouts)
 }
 
-test "a theft that isn't sensed shows only once the robot has been back" {
+test "a theft that isn't sensed shows in the index only once the robot has been back" {
   var week = week_with_cat(2)
   play_all(edit week, [:sail(:plant), :handle(:push, :house_key), :dock, :sleep])
   expect week.thefts.size == 1 and listed_whereabouts(week) == [Whereabouts.in_view(:plant)]
@@ -21,7 +21,7 @@ test "a theft that isn't sensed shows only once the robot has been back" {
   expect listed_whereabouts(week) == [Whereabouts.hidden(:fridge)]
 }
 
-test "a theft that's seen shows at once, and one that's only heard doesn't" {
+test "a theft that's seen shows in the index at once, and one that's only heard doesn't" {
   (place, known) =
     each((Place.dock, Whereabouts.seized(:monday)), (Place.doormat, Whereabouts.in_view(:doormat)))
   var week = week_with_cat(2)

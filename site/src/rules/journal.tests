@@ -2,7 +2,7 @@ fn entry(robot_at: Place, source: Source, note: Note) -> Entry {
   Entry { day: :monday, robot_at, source, note }
 }
 
-test "what the robot can't sense is left out" {
+test "what the robot can't sense is left out of the journal" {
   var log = Journal()
   log.offer(entry(:sofa, Source { sense: :sight, place: :sofa, height_cm: 50 }, :sign("a face")))
   log.offer(entry(:sofa, Source { sense: :sight, place: :bath }, :sign("a puddle")))

@@ -6,11 +6,15 @@ import ./geography { Place }
 import ./household { HouseNumber, Household }
 import ./voyage { Move }
 
-test "each move writes all that it should" (number: HouseNumber, seed: u8, has_cat: Bool) {
+test "each move writes all that it should in the journal" (
+  number: HouseNumber,
+  seed: u8,
+  has_cat: Bool,
+) {
   _ = compare_with_model(number, seed, has_cat)
 }
 
-test "a short street's weeks have every kind of entry" {
+test "a short street's journals have every kind of entry that needs no cat" {
   var written = List<Text>()
   for number in 1..=30 { written.append(compare_with_model(number, number, false)) }
   kinds = [
@@ -20,7 +24,7 @@ test "a short street's weeks have every kind of entry" {
   expect kinds.filter(kind => not written.any(line => line.starts_with(kind))).is_empty()
 }
 
-test "and with a cat, they have every kind of entry about that" {
+test "with a cat, a short street's journals have every kind of entry about it" {
   var written = List<Text>()
   for number in 1..=60 { written.append(compare_with_model(number, number, true)) }
   kinds = ["purr", "boarded", "robbed", "scuffle", "gone", "turned up"]

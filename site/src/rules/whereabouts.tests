@@ -2,7 +2,10 @@ import ./cat { Theft }
 import ./fixtures { random_moves, random_week, week_with_cat }
 import ./household { HouseNumber }
 
-test "the journal knows where the robot left things" (number: HouseNumber, seed: u8) {
+test "without a cat, the chart has each thing that the robot has met just where it lies" (
+  number: HouseNumber,
+  seed: u8,
+) {
   week = random_week(number, seed)
   for item in week.floor.items {
     find = item.thread.find
@@ -14,7 +17,10 @@ test "the journal knows where the robot left things" (number: HouseNumber, seed:
   }
 }
 
-test "the chart has a thing where the robot last knew it to be" (number: HouseNumber, seed: u8) {
+test "with a cat, the chart has a thing where the robot last knew it to be" (
+  number: HouseNumber,
+  seed: u8,
+) {
   var week = week_with_cat(number), unmissed = List<Theft>(), unrecovered = List<Find>()
   lair = week.home.lair else panic("there's no cat")
   var has_neared_lair = lair.room == :hall

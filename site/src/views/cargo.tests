@@ -102,7 +102,7 @@ test "pointing at something in the bin names it" {
   expect tab.texts(role(:tooltip)) == ["the Brass Tooth"]
 }
 
-test "so does tabbing to it" {
+test "tabbing to something in the bin names it" {
   tab = open_number_2(moves: [:sail(:plant), :handle(:swallow, :house_key)])
   tab.press_in("End the day", "tab")
   wait(1s)

@@ -69,7 +69,7 @@ test "rings surround the day's scene" {
   expect color(tab, :traffic, 320.7, 100).a == 0 and color(tab, :traffic, 336.7, 540).a > 0
 }
 
-test "a mark is red for a thing that fell in view, and yellow for one that's hidden" {
+test "a room's mark is red for a thing that fell in view, and yellow for one that's hidden" {
   tab = open_number_2(moves: [:dock, :sleep, :sail(:bed), :sail(:laundry), :dock, :sleep])
   expect color(tab, :traffic, 85, 466).g == 0x37
   expect color(tab, :traffic, 397, 102).g == 0xcf

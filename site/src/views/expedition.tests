@@ -29,7 +29,7 @@ test "the page shows what the robot knows, and no more" {
   }
 }
 
-test "so does an index that's left open all week" {
+test "an index that's left open all week shows what the robot knows, and no more" {
   set_time_limit(120s)
   (house, has_cat) = each((17, false), (2, true))
   moves = random_moves(house, 1, has_cat: has_cat)

@@ -28,7 +28,7 @@ fn answer(situation: Str, giant: Str) -> BrowserTab {
   tab
 }
 
-test "nothing is given away until both questions are answered" {
+test "nothing is given away until both questions of the guess are answered" {
   tab = finish_week()
   tab.click("A new baby")
   expect tab.is_visible("And which giant was expecting?") and tab.is_disabled("Look up")
@@ -161,7 +161,7 @@ fn expect_monday_with_cat(tab: BrowserTab) {
   expect shows_cat(tab)
 }
 
-test "the divider uncovers the floor plan" {
+test "the last screen's divider uncovers the floor plan" {
   tab = answer("A move", "Old Stripes")
   whole = tab.bounding_box(css(".maps")).width
   tab.type(css(".maps input"), "25")

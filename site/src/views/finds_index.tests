@@ -58,7 +58,7 @@ test "the index follows two finds from their naming to the guess" {
   expect look_up(tab) == ["{shield} | Lost to the Purging on Friday", "{tooth} | In my hold"]
 }
 
-test "a find that's pushed where nobody passes is still in view the next morning" {
+test "the index still has a find in view the morning after it's pushed where nobody passes" {
   tab = open_number_2(moves: [:sail(:plant), :handle(:keep, :house_key), :sail(:shoes)])
   tab.click("Push into view: the Brass Tooth")
   expect look_up(tab) == ["{tooth} | In view at the Sleeping Fleet"]
@@ -76,7 +76,7 @@ test "a find that's picked up keeps its row, until a new week empties the index"
   expect look_up(tab) == []
 }
 
-test "all that a jammed bin held is picked up, and the rows keep their order" {
+test "all that a jammed bin held is picked up, and the index's rows keep their order" {
   tab = open_number_2(moves: [
     :sail(:plant), :handle(:swallow, :house_key), :sail(:rug), :handle(:swallow, :button), :dock,
     :sleep, :sail(:laundry), :handle(:swallow, :coin),
@@ -161,7 +161,7 @@ test "the index has no control but Close, even for a find that's in reach" {
   expect tab.texts(css("dialog :is(button, a, input, select)")) == ["Close"]
 }
 
-test "a row has the picture that's on the find's card" {
+test "a row of the index has the picture that's on the find's card" {
   tab = open_number_2(moves: [:sail(:rug), :handle(:keep, :button), :sail(:plant)])
   cards = [colors(tab, ".hold canvas"), colors(tab, ".underfoot canvas")]
   expect cards[0] != cards[1]
@@ -198,7 +198,7 @@ test "looking at the index keeps a guess that's half made" {
   expect not tab.is_visible("Finds")
 }
 
-test "nor does it stop a passage, whose find then appears" {
+test "looking at the index doesn't stop a sailing, whose find then appears" {
   tab = open_number_2(has_motion: true)
   sail(tab, "Lone Tree")
   tab.click("Finds")
@@ -207,7 +207,7 @@ test "nor does it stop a passage, whose find then appears" {
   expect rows(tab) == ["{tooth} | Hidden at the Lone Tree"]
 }
 
-test "nor does it replace a save that can't be read" {
+test "looking at the index doesn't replace a save that can't be read" {
   tab = open_number_2()
   tab.store(:local, "voyage", "null")
   expect look_up(tab) == [] and tab.stored(:local, "voyage") == "null"
@@ -222,7 +222,7 @@ test "the index tells of a theft only as the robot learns of it" {
   expect look_up(tab) == ["{tooth} | Hidden at the Humming Glacier"]
 }
 
-test "it blames the cat for a theft that's seen" {
+test "the index blames the cat for a theft that's seen" {
   tab = open_with_cat(2, moves: [
     :sail(:plant), :handle(:keep, :house_key), :sail(:dock), :handle(:push, :house_key), :dock,
   ])

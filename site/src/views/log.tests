@@ -33,7 +33,7 @@ test "on a tablet, a landing's lines and its find's card are in sight without sc
   }
 }
 
-test "so are the cards of two finds" {
+test "on a tablet, the cards of two finds are in sight without scrolling" {
   tab = open_number_2(moves: idle_days(4))
   tab.resize(820, 1180)
   sail(tab, "Lone Tree")

@@ -21,7 +21,7 @@ test "a giant's feet are drawn only where and when the giant is there" {
   expect not shows_sock(tab, 578)
 }
 
-test "a find leaves the picture when it's taken" {
+test "a find leaves the view from the floor when it's taken" {
   tab = open_number_2()
   sail(tab, "Lone Tree")
   expect tab.name_of(css("figure")) == "The Lone Tree, with the Brass Tooth"
@@ -29,7 +29,7 @@ test "a find leaves the picture when it's taken" {
   expect tab.name_of(css("figure")) == "The Lone Tree, from the floor"
 }
 
-test "the caption names two giants from left to right, and the description in their usual order" {
+test "the view from the floor names both giants in its caption, and again in its description" {
   tab = open_number_2(moves: idle_days(4))
   sail(tab, "Endless Night")
   expect tab.texts(css("figcaption i")) == ["Squeak the Red and Old Stripes"]

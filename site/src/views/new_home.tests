@@ -49,7 +49,7 @@ test "a first visit has no cat, and the household dialog gives one or takes it a
   }
 }
 
-test "moving house in the middle of a passage starts afresh" {
+test "moving house in the middle of a sailing starts afresh" {
   tab = open_number_2(has_motion: true)
   tab.click("Sail to the Four Pillars")
   move_to(tab, "2")
@@ -104,7 +104,7 @@ test "the keyboard alone can type a number and move in, and “Move in” takes 
   expect_monday_at(tab, suggested)
 }
 
-test "the dialog closes when another tab moves the week on, and can be opened again" {
+test "the household dialog closes when another tab moves the week on, and can be opened again" {
   first = open_number_2()
   first.click(house_button)
   first.type(number_field, "17")
@@ -131,7 +131,7 @@ test "the household dialog closes when the save turns unreadable, and then moves
   expect_monday_at(tab, "17")
 }
 
-test "a sailing that ends in its own tab leaves the dialog open, and both its buttons working" {
+test "a sailing that ends in the household dialog's own tab leaves it open, and its buttons working" {
   tab = open_number_2(has_motion: true)
   sail(tab, "Lone Tree")
   tab.click(house_button)
@@ -148,7 +148,7 @@ test "a sailing that ends in its own tab leaves the dialog open, and both its bu
   }
 }
 
-test "a passage that replaces an unreadable save leaves the household dialog open" {
+test "a sailing that replaces an unreadable save leaves the household dialog open" {
   tab = open_number_2(has_motion: true)
   tab.store(:local, "voyage", damaged)
   sail(tab, "Four Pillars")

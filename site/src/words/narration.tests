@@ -63,6 +63,43 @@ test "all that a story gives the robot to say is in its own voice" {
   }
 }
 
+test "the journal of any week is in the robot's own voice" (
+  number: HouseNumber,
+  seed: u8,
+  has_cat: Bool,
+) {
+  week = random_week(number, seed, has_cat: has_cat)
+  for entry in week.journal.entries { expect_robot_voice(narrate(entry, week.home.cast)) }
+}
+
+test "the robot's side of any retelling is in its own voice, and quotes the journal" (
+  number: HouseNumber,
+  seed: u8,
+  has_cat: Bool,
+) {
+  week = random_week(number, seed, has_cat: has_cat)
+  expect_robot_voice(retelling.opening(week.home).heroic)
+  expect_robot_voice(retelling.ending(week).heroic)
+  for day in Day.all {
+    var signs = List<Text>(), events = List<Text>(), evening = List<Text>()
+    for entry in week.journal.entries.filter(entry => entry.day == day) {
+      line = narrate(entry, week.home.cast)
+      match entry.note {
+        :sign(_) => signs.push(line)
+        :did(_, _) | :boarded => events.push(line)
+        :robbed(_) | :scuffle | :emptied(_, _) | :halt(_, _, _, _) => evening.push(line)
+        else => {}
+      }
+    }
+
+    // It has nothing to say of a theft in another room.
+    if week.thefts.any(theft => theft.day == day and theft.from.room != :hall) { events.push("") }
+    events.append(evening)
+    events.insert(if day == :sunday { events.size } else { 0 }, signs.join(" "))
+    expect retelling.passages(week, day).map(passage => passage.heroic) == events
+  }
+}
+
 const words_of_nearness: List<Text> = [
   "warm", "hot", "wet", "dry", "salt", "smell", "smells", "reeks", "see", "saw", "watch", "bright",
   "red", "yellow", "green", "blue", "brown", "gray", "white", "black",
@@ -106,40 +143,7 @@ test "no sentence of a story has a word for what its sense can't reach" {
   expect overreaching == []
 }
 
-test "so is the journal of any week" (number: HouseNumber, seed: u8, has_cat: Bool) {
-  week = random_week(number, seed, has_cat: has_cat)
-  for entry in week.journal.entries { expect_robot_voice(narrate(entry, week.home.cast)) }
-}
-
-test "so is its side of the retelling, which quotes the journal" (
-  number: HouseNumber,
-  seed: u8,
-  has_cat: Bool,
-) {
-  week = random_week(number, seed, has_cat: has_cat)
-  expect_robot_voice(retelling.opening(week.home).heroic)
-  expect_robot_voice(retelling.ending(week).heroic)
-  for day in Day.all {
-    var signs = List<Text>(), events = List<Text>(), evening = List<Text>()
-    for entry in week.journal.entries.filter(entry => entry.day == day) {
-      line = narrate(entry, week.home.cast)
-      match entry.note {
-        :sign(_) => signs.push(line)
-        :did(_, _) | :boarded => events.push(line)
-        :robbed(_) | :scuffle | :emptied(_, _) | :halt(_, _, _, _) => evening.push(line)
-        else => {}
-      }
-    }
-
-    // It has nothing to say of a theft in another room.
-    if week.thefts.any(theft => theft.day == day and theft.from.room != :hall) { events.push("") }
-    events.append(evening)
-    events.insert(if day == :sunday { events.size } else { 0 }, signs.join(" "))
-    expect retelling.passages(week, day).map(passage => passage.heroic) == events
-  }
-}
-
-test "a day's journal" {
+test "a day's journal tells each landing, find, deed and discovery in its turn" {
   var week = tidy_voyage(:quarrel)
   play_all(edit week, [:sail(:shoes), :handle(:keep, :wedding_ring), :sail(:dock)])
   play_all(edit week, [:handle(:push, :wedding_ring), :sail(:fridge), :dock])
@@ -179,7 +183,7 @@ test "the robot doesn't hear a fridge that's switched off" {
   expect told.contains("has stopped") and not told.contains("sings")
 }
 
-test "nor does it rule out a giant whose tread it will feel at dusk" {
+test "the robot doesn't rule out a giant whose tread it will feel at dusk" {
   var week = tidy_voyage(:move)
   idle_until(edit week, :saturday)
   play_all(edit week, [:sail(:shoes), :handle(:keep, :house_key), :sail(:rug)])

@@ -169,7 +169,7 @@ fn expect_beginnings(lines: [Text], beginnings: [Str]) {
   for i, beginning in beginnings { expect lines[i].first_bytes(beginning.size) == beginning }
 }
 
-test "at No. 1, Sunday's finds are told before they leave for the birth" {
+test "at No. 1, Sunday's finds are told before the couple leave for the birth" {
   var week = Voyage(Household(1))
   idle_until(edit week, :sunday)
   play_all(edit week, [:sail(:rug), :handle(:push, :crib_bolt)])
@@ -248,7 +248,7 @@ test "nobody is said to handle a place while a thing lies there unseen" {
   expect later.filter(line => line.contains(giveaway)) == []
 }
 
-test "at No. 2, nobody packs a box while the button lies beside them" {
+test "at No. 2, nobody packs a box while the button lies beside the boxes" {
   var week = Voyage(Household(2))
   play_all(edit week, [:sail(:rug), :handle(:keep, :button)])
   idle_until(edit week, :thursday)
