@@ -41,6 +41,9 @@ main {
 
 main > .alert { margin: 0 }
 
+/* A screen or a dialog opens with the focus on its title, which isn't a control and so needs no ring. */
+h2[tabindex="-1"] { outline: none }
+
 .sheet { border-radius: var(--radius); color: var(--ink); background: var(--paper); box-shadow: var(--lift) }
 
 @media (height < 760px) and (width >= 900px) {

@@ -2,6 +2,8 @@
    buttons each go to a new row when they need to. */
 .cargo { display: flex; flex-wrap: wrap; gap: 0.75rem; min-height: 9.5rem }
 
+/* Beside the bin, the hold grows so much faster that it takes nearly all the spare room. The bin has
+   to grow a little, so that it fills a row that it has to itself. */
 .hold {
   display: grid;
   flex: 999 1 13.5rem;

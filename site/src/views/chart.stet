@@ -8,9 +8,9 @@ import ../motion
 import ../play
 import ../rules/cat
 import ../rules/geography { Room }
-import ../words/prose { capitalized, listed }
+import ../words/prose { capitalized }
 import ./canvas { Canvas }
-import ./guide { Footprints }
+import ./marks { Footprints }
 
 pub view Chart() {
   live known = Survey(play.week.journal, play.week.day)

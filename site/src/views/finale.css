@@ -1,6 +1,6 @@
 article { width: 100%; max-width: 64rem; margin: auto; padding: 1.5rem clamp(0.75rem, 4vw, 3rem) }
 hgroup { margin-bottom: 1rem; text-align: center }
-h2 { margin: 0; color: var(--rust); font-size: clamp(1.8rem, 5vw, 2.6rem); outline: none }
+h2 { margin: 0; color: var(--rust); font-size: clamp(1.8rem, 5vw, 2.6rem) }
 .verdict { color: var(--ink); font-size: 1.15rem }
 p { max-width: none; margin: 0 }
 

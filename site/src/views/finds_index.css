@@ -1,5 +1,5 @@
 .finds-index { width: 56rem; padding-top: 0 }
-h2 { margin: 0; outline: none }
+h2 { margin: 0 }
 p { margin: 0 0 0.5rem; color: var(--faded) }
 
 /* A long index scrolls under this, so the way out stays in sight. */

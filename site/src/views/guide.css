@@ -1,11 +1,6 @@
-/* Only the color says whose these are, so a contrast theme has to leave it alone. */
-.prints { display: inline-flex; padding: 0.15em 0.35em; border-radius: 1em; color: white; forced-color-adjust: none }
-.prints :global(svg) { width: 1em; height: 1em }
-
 aside { margin: 0 -1.1rem; padding: 0.35rem 1.1rem; background: #e9d9ae }
 aside p { margin: 0.35rem 0; line-height: 1.35 }
 
-h2 { outline: none }
 ul { display: grid; gap: 0.6rem; margin: 0; padding: 0; list-style: none; line-height: 1.35 }
 .senses > span { display: inline-flex; align-items: center; gap: 0.25em; margin-right: 0.8em; vertical-align: top }
 

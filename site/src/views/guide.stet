@@ -1,28 +1,12 @@
 // What a new player needs to know.
-import icons { Icon }
 import widgets/dialog
 import ../play
 import ../rules/cat
 import ../rules/floor { bin_size, hold_size }
 import ../rules/geography { full_charge }
-import ../rules/giants { Giant }
 import ../rules/senses { Sense }
 import ../rules/voyage { trash_day }
-
-// The mark of a place where this giant walks every day.
-pub view Footprints(giant: Giant) {
-  <span class="prints" style.background-color={giant.color}><Icon name={icons.footprints}/></span>
-}
-
-pub view SenseMark(sense: Sense) {
-  match sense {
-    :sight => <Icon name={icons.eye}/>
-    :touch => <Icon name={icons.circle_dot}/>
-    :smell => <Icon name={icons.wind}/>
-    :hearing => <Icon name={icons.ear}/>
-    :tremor => <Icon name={icons.activity}/>
-  }
-}
+import ./marks { SenseMark }
 
 pub view Preface() {
   <aside>

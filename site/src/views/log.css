@@ -2,8 +2,12 @@
 .pages {
   flex: 1;
   contain: size;
+
+  /* Its lines get at least 300 pixels, not counting the padding. The two lengths are equal in the usual
+     font. The first grows with a larger one, and the second holds when a short window shrinks it. */
   box-sizing: content-box;
   min-height: max(19rem, 304px);
+
   padding: 0 1.1rem 0.9rem;
   overflow-y: auto;
   scrollbar-color: var(--rule) transparent;

@@ -3,7 +3,8 @@ import ../play
 import ../rules/geography { Day }
 import ../rules/journal { Entry }
 import ../words/narration { narrate }
-import ./guide { Preface, SenseMark }
+import ./guide { Preface }
+import ./marks { SenseMark }
 
 // `children` come after the latest entry, and scroll with it.
 pub view Logbook(children: view()) {

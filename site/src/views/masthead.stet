@@ -2,7 +2,8 @@
 import icons { Icon }
 import ../play
 import ../rules/geography { Day, full_charge }
-import ./guide { Footprints, Guide }
+import ./guide { Guide }
+import ./marks { Footprints }
 import ./new_home { NewHome }
 
 pub view Masthead() {

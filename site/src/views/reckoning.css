@@ -10,7 +10,7 @@ form {
   text-align: center;
 }
 
-h2 { color: var(--rust); font-size: 2rem; outline: none }
+h2 { color: var(--rust); font-size: 2rem }
 h3 { font-size: 1.3rem }
 h2, h3, p { margin: 0 }
 
