@@ -14,11 +14,9 @@ p { margin: 0 0 0.5rem; color: var(--faded) }
   background: var(--paper);
 }
 
-.listings { --background: var(--paper); --card: var(--paper); --border: var(--rule) }
-.listings :global(:is(table, tr, th, td)) { background: var(--paper) }
-.listings :global(td) { white-space: normal; font-size: 1rem }
-.name { display: flex; align-items: center; gap: 0.5rem; font-weight: 700 }
-.trinket { flex: none; width: 2.25rem }
+/* Here a find's name is bold, and wraps beside its picture and not under it. */
+.listings :global(.name) { display: flex; align-items: center; font-weight: 700 }
+.listings :global(.trinket) { flex: none }
 
 /* Here a row is a card, and is too narrow for two cells side by side. */
 @media (width < 600px) {
