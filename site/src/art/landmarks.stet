@@ -1,6 +1,6 @@
 // Each place as the robot imagines it, drawn around the origin.
 import ../rules/geography { Place }
-import ./ink { Ink, block, circle, oval, sepia }
+import ./ink { Ink, block, circle, sepia }
 
 const sand = "#e3c888"
 const ivory = "#faf3df"

@@ -4,7 +4,7 @@ import ./fixtures { idle_to_the_end, idle_until, play_all, random_moves, spot_of
 import ./floor { Discovery, Spot }
 import ./household { HouseNumber }
 import ./story { Role }
-import ./voyage { Move, Voyage }
+import ./voyage { Move }
 
 const push_key: List<Move> = [:sail(:plant), :handle(:push, :house_key)]
 const push_button: List<Move> = [:sail(:rug), :handle(:push, :button)]

@@ -1,7 +1,7 @@
 import ./fixtures { play_all, random_moves, spot_of, week_with_cat }
 import ./geography { Place }
 import ./household { HouseNumber, Household }
-import ./voyage { Move, Voyage }
+import ./voyage { Voyage }
 
 fn listed_whereabouts(week: Voyage) -> List<Whereabouts> {
   listings(week.journal).map(listing => listing.whereabouts)

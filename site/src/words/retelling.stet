@@ -6,7 +6,7 @@ import ../rules/geography { Day, Place }
 import ../rules/household { Household }
 import ../rules/journal { Entry }
 import ../rules/senses { can_sense }
-import ../rules/story { Ending, Telling }
+import ../rules/story { Ending }
 import ../rules/voyage { Voyage }
 import ./narration { narrate, with_giants }
 import ./prose { capitalized, listed, with_names }
