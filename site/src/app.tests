@@ -1,5 +1,5 @@
 import test_tabs { css, open_tab }
-import ./steps { open_number_2, open_with_cat, sail }
+import ./steps { entries, number_field, open_number_2, open_with_cat, sail }
 
 with test_tabs
 
@@ -11,6 +11,20 @@ test "a first visit says what to do, and has a guide" {
   expect tab.has_text(css("dialog"), "Open “Finds”, beside the journal, for an index")
   tab.click("Set sail")
   expect tab.count(css("dialog")) == 0
+}
+
+test "the README's example runs as shown" {
+  tab = open_tab("/")
+  tab.set_reduced_motion(true)
+  tab.click(css(".tools button:last-child"))
+  tab.type(number_field, "2")
+  tab.click("Move in")
+  sail(tab, "Lone Tree")
+  tab.click("Push into view: the Brass Tooth")
+  tab.click("End the day")
+  expect entries(tab).last()
+    == "At dusk, the tread of Old Stripes stopped short at the Lone Tree, where I last saw the Brass "
+      + "Tooth. A leap! Then that tread ran to the other, and the boards shook with laughing."
 }
 
 test "Monday's introduction and the guide speak of the cat only if there is one" {
