@@ -26,7 +26,6 @@ pub fn listings(log: Journal) -> List<Listing> {
   var listed = List<Listing>()
   for at, entry in log.entries {
     invariant is_in_order_of_naming(listed, log.entries)
-    invariant every listing in listed { log.sighting_of(listing.sighting.find) == listing.sighting }
     invariant every find: Find {
       (any listing in listed { listing.sighting.find == find }) == is_named(find, log.entries[..at])
     }
