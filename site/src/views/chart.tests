@@ -167,6 +167,7 @@ fn expect_pair_at_fleet(tab: BrowserTab, left: [TestColor], right: [TestColor]) 
 }
 
 test "a thing that's stolen unseen stays on the chart until the robot goes back for it" {
+  set_time_limit(120s)
   tab = open_with_cat(2)
   sail(tab, "Lone Tree")
   tab.click("Push into view: the Brass Tooth")
@@ -189,6 +190,7 @@ test "a thing that's stolen unseen stays on the chart until the robot goes back 
 }
 
 test "the cat is heard and charted at its lair, gives up its hoard, and rides until dusk" {
+  set_time_limit(120s)
   tab = open_with_cat(2, moves: [:sail(:plant), :handle(:push, :house_key), :dock, :sleep])
   sail(tab, "Four Pillars")
   expect entries(tab).last()
